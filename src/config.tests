@@ -1,0 +1,34 @@
+fn first_value(text: Str) -> Value { parse(text)[0].settings[0].value }
+
+test "a Host line starts a block, and lines are counted from 1" {
+  blocks = parse("# mine\nUser ann\n\nhost a !b*\r\n  Port 22\n  Port 23\nHost c")
+  expect blocks.map(block => block.line) == [2, 4, 7]
+  expect blocks.map(block => block.is_preamble()) == [true, false, false]
+  expect blocks.map(block => block.settings.map(setting => setting.line)) == [[2], [5, 6], []]
+  expect blocks[1].patterns == [
+    Pattern { glob: "a".bytes, is_negated: false },
+    Pattern { glob: "b*".bytes, is_negated: true },
+  ]
+}
+
+expect parse("").is_empty() and parse("# nothing\n").is_empty()
+
+test "a value is the same however it's written" {
+  expect first_value(`user="ann" # me`) == first_value("User ann")
+  expect first_value("KeepAlive no") == first_value("TCPKeepAlive no")
+}
+
+test "a command keeps its quotes and what looks like a comment" {
+  expect first_value("ProxyCommand nc '%h'  %p # x\r\n").words == ["nc '%h'  %p # x".bytes]
+}
+
+test "what's beyond the simple form is refused" {
+  line = each("Match all", "INCLUDE other", "CanonicalizeHostname yes", "SendEnv LANG -LC_*")
+  expect parse("Host a\n{line}\n") fails ParseError { line: 2, .. }
+}
+
+expect parse("CanonicalizeHostname No").size == 1
+
+test "a mistake is reported with its line" {
+  expect parse("\n\nHost\n") fails ParseError { line: 3, reason: "the keyword has no value" }
+}
