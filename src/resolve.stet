@@ -26,7 +26,7 @@ spec fn first_in(settings: [Setting], slot: Slot) -> Setting? {
 }
 
 // The spec's rule: the first line for the slot, in the first matching block that has one.
-spec fn first_match(blocks: [Block], host: Host, slot: Slot) -> Setting? {
+pub spec fn first_match(blocks: [Block], host: Host, slot: Slot) -> Setting? {
   block = try blocks.first_where(
     each => applies(each, host) and first_in(each.settings, slot) is not none
   )
@@ -60,4 +60,40 @@ fn fill_free_slots(edit found: Map<Slot, Setting>, settings: [Setting]) {
     wanted = slot_of(setting.value)
     if not found.has(wanted) { found[wanted] = setting }
   }
+}
+
+// A host's effective settings: the values of each, by its name, wherever they came from. Only a
+// setting that accumulates has more than one.
+pub type Effective = Map<Text, List<Value>>
+
+spec fn values_of(lines: [Setting], name: Text) -> [Value] {
+  lines.filter(line => keywords.setting_name(line.value.keyword) == name).map(line => line.value)
+}
+
+pub fn effective(blocks: [Block], host: Host) -> Effective {
+  claim every name: Text {
+    (result.get(name) else []) == values_of(winners(blocks, host).values(), name)
+  }
+
+  lines = winners(blocks, host).values()
+  var settings = Map<Text, List<Value>>()
+  for done, line in lines {
+    invariant every name: Text {
+      (settings.get(name) else []) == values_of(lines[..done], name)
+    }
+
+    settings.get_or_insert(keywords.setting_name(line.value.keyword), []).push(line.value)
+  }
+
+  settings
+}
+
+// A setting that isn't set has no values.
+pub data Change { name: Text, before: List<Value>, after: List<Value> }
+
+pub fn changes(before: Effective, after: Effective) -> List<Change> {
+  Set.of(after.keys() + before.keys())
+    .keys()
+    .map(name => Change { name, before: before.get(name) else [], after: after.get(name) else [] })
+    .filter(change => change.before != change.after)
 }

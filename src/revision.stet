@@ -1,0 +1,105 @@
+// Finds a place for a recommended block. Each place that's proposed is checked by reading the
+// revised file afresh.
+import ./audience { Audience }
+import ./config { Block }
+import ./hosts { Host }
+import ./recommendation { Recommendation }
+import ./resolve { Change }
+import ./splice { Spliced }
+import ./syntax { Word }
+
+// There's no safe place, since the block would change these settings of another host.
+pub data Conflict { host: Word, changes: List<Change> }
+
+// Returns the revised file, or none if the server has the recommended settings already.
+pub fn revise(text: [u8], recommended: Recommendation, audience: Audience) -> Spliced? {
+  claim if succeeds and result is some(revised) {
+    splice.only_adds_lines(text, revised)
+      and audience.servers.all(
+        server => has_all(config.parse(revised.text), recommended.block, server)
+      )
+      and audience.others.all(
+        other => resolve.effective(config.parse(revised.text), other)
+          == resolve.effective(config.parse(text), other)
+      )
+  }
+
+  claim if succeeds {
+    (result is none)
+      == audience.servers.all(server => has_all(config.parse(text), recommended.block, server))
+  }
+
+  blocks = config.parse(text)
+  if audience.servers.all(server => has_all(blocks, recommended.block, server)) { return none }
+
+  // Above the first block that matches the server is where a reader would look, and it has the
+  // recommended key tried first. The lower the block goes, the less it can do to other hosts, so if
+  // the lowest place that works for the server isn't safe, none is.
+  lowest = lowest_place(blocks, recommended.block, audience.servers)
+  usual = blocks[..lowest].find_where(
+    block => not block.is_preamble()
+      and audience.servers.any(server => hosts.applies(block, server))
+  )
+
+  if usual is some(place) {
+    proposal = splice.insert(text, recommended.lines, blocks[place])
+    if check(blocks, config.parse(proposal.text), recommended.block, audience) is none {
+      return proposal
+    }
+  }
+
+  proposal = splice.insert(text, recommended.lines, blocks.get(lowest))
+  if check(blocks, config.parse(proposal.text), recommended.block, audience) is some(conflict) {
+    fail conflict
+  }
+
+  proposal
+}
+
+// Whether every value that the recommended block gives the host is in effect.
+fn has_all(blocks: [Block], recommended: Block, host: Host) -> Bool {
+  claim every slot: resolve.Slot {
+    if result and resolve.first_match([recommended], host, slot) is some(wanted) {
+      resolve.first_match(blocks, host, slot)?.value == wanted.value
+    }
+  }
+
+  current = resolve.winners(blocks, host)
+  resolve.winners([recommended], host)
+    .all((slot, wanted) => current.get(slot)?.value == wanted.value)
+}
+
+// Returns the index of the first block that would override the recommendation from above it, or the
+// number of blocks if none would.
+fn lowest_place(blocks: [Block], recommended: Block, servers: [Host]) -> Size {
+  alone = [recommended]
+  var rival_lines = Set<Int>()
+  for server in servers {
+    current = resolve.winners(blocks, server)
+    for slot, wanted in resolve.winners(alone, server) {
+      if current.get(slot) is some(rival) and rival.value != wanted.value {
+        rival_lines.add(rival.line)
+      }
+    }
+  }
+
+  blocks.find_where(block => block.settings.any(setting => rival_lines.has(setting.line)))
+    else blocks.size
+}
+
+// Returns the first other host whose settings differ.
+fn check(before: [Block], after: [Block], recommended: Block, audience: Audience) -> Conflict? {
+  if not audience.servers.all(server => has_all(after, recommended, server)) {
+    panic("the recommendation takes effect anywhere down to the lowest place")
+  }
+
+  for other in audience.others {
+    had = resolve.effective(before, other)
+    has = resolve.effective(after, other)
+    if has != had {
+      return Conflict { host: other.name, changes: resolve.changes(had, has) }
+    }
+  }
+
+  none
+}

@@ -1,0 +1,67 @@
+// Lines are written with a semicolon between them, to keep each case short.
+fn revised(file: Str, block: Str) -> Text {
+  text = file.replace("; ", "\n")
+  recommended = recommendation.parse(block.replace("; ", "\n"))
+  everyone = audience.gather(config.parse(text), recommended.block, [], [])
+  revision = revise(text, recommended, everyone) else return "unchanged"
+  revision.text.utf8_lossy().lines().filter(line => not line.is_blank()).join("; ")
+}
+
+test "the block goes above the first one that matches the server" {
+  expect revised("Host work; User w; Host *; User ann", "Host t; User bob")
+    == "Host work; User w; Host t; User bob; Host *; User ann"
+  expect revised("Host *; IdentityFile a", "Host t; IdentityFile b")
+    == "Host t; IdentityFile b; Host *; IdentityFile a"
+}
+
+test "it goes at the end if none does" {
+  expect revised("Host * !t; User ann", "Host t; User bob")
+    == "Host * !t; User ann; Host t; User bob"
+  expect revised("", "Host t; User bob") == "Host t; User bob"
+}
+
+test "it goes above the settings at the top only if they'd override it" {
+  expect revised("User ann; Port 1", "Host t; User bob")
+    == "Host t; User bob; Host *; User ann; Port 1"
+  expect revised("User bob", "Host t; User bob; Port 1") == "User bob; Host t; User bob; Port 1"
+}
+
+test "it has to win for each of the server's names" {
+  expect revised("Host u; User ann; Host t; User bob", "Host t u; User bob")
+    == "Host t u; User bob; Host u; User ann; Host t; User bob"
+}
+
+test "a ProxyCommand overrides a recommended ProxyJump" {
+  expect revised("ProxyCommand a", "Host t; ProxyJump a")
+    == "Host t; ProxyJump a; Host *; ProxyCommand a"
+}
+
+test "nothing is added if the settings are in effect already" {
+  expect revised(
+    "Host *; user \"bob\"; IdentityFile a; IdentityFile b",
+    "Host t; User bob; IdentityFile b",
+  ) == "unchanged"
+}
+
+test "a block with a wildcard goes lower to spare another host" {
+  expect revised("Host *; Port 1; Host m.club; User m; Host *; User ann", "Host t *.club; User bob")
+    == "Host *; Port 1; Host m.club; User m; Host t *.club; User bob; Host *; User ann"
+}
+
+test "with no safe place, the host that would suffer is named" {
+  expect revised("Host *; User ann; Host m.club", "Host t *.club; User bob") fails Conflict {
+    host: ['m', '.', ..],
+    ..,
+  }
+
+  // A setting that it never had, or one more key, is a change too.
+  file = "Host m.club; IdentityFile a"
+  expect revised(file, "Host t *.club; {each("Port 1", "IdentityFile b")}") fails Conflict { .. }
+}
+
+test "another host's keys keep their order" {
+  expect revised(
+    "Host *; IdentityFile a; IdentityFile b; Host m; Port 1",
+    "Host t m*; IdentityFile b; Port 1",
+  ) == "Host *; IdentityFile a; IdentityFile b; Host m; Port 1; Host t m*; IdentityFile b; Port 1"
+}
