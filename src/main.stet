@@ -2,32 +2,47 @@
 import cli
 import io
 import system
+import ./audience { AudienceError }
 import ./config { Block }
+import ./differences
 import ./display
 import ./explain
 import ./hosts
+import ./recommendation
+import ./revision
 import ./syntax { Word }
 
 // Explains an ssh configuration, and finds a safe place in it for a server's recommended settings.
 type Command =
   // trace each setting of these hosts, or of all that are listed
   | explain(config: cli.File, hosts: List<HostName>)
+  // print the file with a recommended block added, and then the differences
+  | insert(config: cli.File, recommended: cli.FileOrDash, Names)
+
+data Names {
+  server: List<HostName>,  // a name of the server that the block only matches by a wildcard
+  keep: List<HostName>,    // another host whose settings mustn't change
+}
 
 Command is cli.Cli
+Names is cli.Cli { server as "--server HOST", keep as "--keep HOST" }
 
 type HostName = Text
   where not it.is_empty() and not it.has('@') and not it.has(0),
     "needs a host's name, with no user@"
 
+data Input { name: Text, text: List<u8> }
 data Failure { exit_code: u8, message: Text }
 
+const no_safe_place: u8 = 1
 const bad_input: u8 = 2
 const lost_output: u8 = 3
 
 fn main() -> u8 {
   command = cli.read<Command>("untangle") catch e { return cli.report(e) }
   run(command) catch failure {
-    return io.report(failure.exit_code, "untangle: {system.unquoted_line(failure.message)}")
+    io.print_error("untangle: {failure.message}")
+    return failure.exit_code
   }
 
   0
@@ -35,22 +50,74 @@ fn main() -> u8 {
 
 fn run(command: Command) {
   match command {
-    :explain(file, names) => run_explain(file.text(), read_input(file.path()), as_words(names))
+    :explain(file, names) => run_explain(read_input(file.text(), file.path()), as_words(names))
+    :insert(file, pasted, names) => {
+      run_insert(
+        read_input(file.text(), file.path()),
+        read_input(pasted.text(), pasted.path()),
+        names,
+      )
+    }
   }
 }
 
-fn run_explain(file_name: Str, text: [u8], asked: [Word]) {
-  blocks = config.parse(text) catch e { fail mistake_in(file_name, e) }
-  warn_of_brackets(file_name, blocks)
+fn run_explain(file: Input, asked: [Word]) {
+  blocks = config.parse(file.text) catch e { fail mistake_in(file, e) }
+  warn_of_brackets(file, blocks)
   names = if asked.is_empty() { hosts.listed_names(blocks) } else { copy asked }
   if names.is_empty() {
     fail Failure {
       exit_code: bad_input,
-      message: "{file_name} lists no host, so name one after it",
+      message: "{file.name} lists no host, so name one after it",
     }
   }
 
   print(hosts.look_up(names, blocks).map(host => explain.report(blocks, host)).join("\n"))
+}
+
+fn run_insert(file: Input, pasted: Input, names: Names) {
+  blocks = config.parse(file.text) catch e { fail mistake_in(file, e) }
+  recommended = recommendation.parse(pasted.text) catch e { fail mistake_in(pasted, e) }
+  warn_of_brackets(file, blocks)
+  warn_of_brackets(pasted, [recommended.block])
+  everyone = audience.gather(
+    blocks,
+    recommended.block,
+    as_words(names.server),
+    as_words(names.keep),
+  ) catch e {
+    fail Failure { exit_code: bad_input, message: describe(e) }
+  }
+
+  outcome = revision.revise(file.text, recommended, everyone) catch e {
+    fail match e {
+      revision.Conflict(conflict) => Failure {
+        exit_code: no_safe_place,
+        message: differences.refusal(conflict),
+      }
+      config.ParseError(_) => panic("both files parse, so the two together do")
+    }
+  }
+
+  if outcome is some(revised) {
+    summary = differences.report(file.text, revised.text, recommended.block, everyone) catch _ {
+      panic("the revision was parsed when it was checked")
+    }
+
+    print(revised.text)
+    io.print_error("\n{summary}")
+  } else {
+    print(file.text)
+    io.print_error("\nNo differences: the server has the recommended settings already.")
+  }
+}
+
+fn describe(problem: AudienceError) -> Text {
+  match problem {
+    :no_server => "the recommended block names no host in full, so give one with --server"
+    :not_covered(name) => "the recommended block doesn't apply to {display.text(name)}"
+    :server_is_kept(name) => "{display.text(name)} is the server, so --keep can't name it"
+  }
 }
 
 fn as_words(names: [HostName]) -> List<Word> {
@@ -59,21 +126,25 @@ fn as_words(names: [HostName]) -> List<Word> {
   words
 }
 
-fn read_input(path: Path?) -> List<u8> {
-  io.reader_or_stdin(path).read_all() catch e {
-    fail Failure { exit_code: bad_input, message: e.unquoted() }
+// Reads standard input if there's no path.
+fn read_input(name: Str, path: Path?) -> Input {
+  text = io.reader_or_stdin(path).read_all() catch e {
+    fail Failure { exit_code: bad_input, message: display.text(e.unquoted()) }
   }
+
+  Input { name: if path is none { "standard input" } else { display.text(name) }, text }
 }
 
-fn mistake_in(file_name: Str, mistake: config.ParseError) -> Failure {
-  Failure { exit_code: bad_input, message: "{file_name}, line {mistake.line}: {mistake.reason}" }
+fn mistake_in(file: Input, mistake: config.ParseError) -> Failure {
+  Failure { exit_code: bad_input, message: "{file.name}, line {mistake.line}: {mistake.reason}" }
 }
 
-fn warn_of_brackets(file_name: Str, blocks: [Block]) {
+fn warn_of_brackets(file: Input, blocks: [Block]) {
   for block in blocks {
     if not block.patterns.any(pattern => pattern.glob.has('[')) { continue }
     io.print_error(
-      "untangle: warning: {display.text(file_name)}, line {block.line}: [...] is read as a set of characters here, but OpenSSH takes it literally"
+      "untangle: warning: {file.name}, line {block.line}: "
+        + "[...] is read as a set of characters here, but OpenSSH takes it literally"
     )
   }
 }

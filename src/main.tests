@@ -1,5 +1,5 @@
 // These tests run the real main, and the real fnmatch, on a simulated machine.
-import server/scenarios { CommandResult, run_command, start_command, write_file }
+import server/scenarios { CommandResult, read_file, run_command, start_command, write_file }
 
 const tangled = """
   # Defaults for work
@@ -79,6 +79,94 @@ test "input that explain can't use" with scenarios {
 
     write_file("config", "Host a\nInclude more\n")
     expect run_command("explain config a") == failed(2, "config, line 2: Include isn't supported")
+  })
+}
+
+const advice = "Host tilde.club\n  User newbie\n  IdentityFile ~/.ssh/tilde\n"
+
+const advice_report = """
+
+  Differences:
+  @@ -1,3 +1,7 @@
+  +Host tilde.club
+  +  User newbie
+  +  IdentityFile ~/.ssh/tilde
+  +
+   # Defaults for work
+   Host * !mail
+     User ann
+
+  Settings for tilde.club:
+    - User ann
+    + User newbie
+    + IdentityFile ~/.ssh/tilde
+      IdentityFile ~/.ssh/work
+      IdentityFile "~/.ssh/tilde key"
+
+  No other listed host changes (1 checked).
+
+  """
+
+test "insert prints the revised file and the differences, and saves nothing" with scenarios {
+  with_tool(() => {
+    write_file("advice", advice)
+    expected = CommandResult { stdout: "{advice}\n{tangled}", stderr: advice_report }
+    expect run_command("insert config advice") == expected
+    expect run_command("insert config -", input: advice) == expected
+    expect read_file("config") == tangled
+  })
+}
+
+test "inserting the same block again adds nothing" with scenarios {
+  with_tool(() => {
+    revised = run_command("insert config -", input: advice).stdout
+    write_file("config", revised)
+    expect run_command("insert config -", input: advice) == CommandResult {
+      stdout: revised,
+      stderr: "\nNo differences: the server has the recommended settings already.\n",
+    }
+  })
+}
+
+const refusal = """
+  there's no safe place for the block. Wherever it takes effect, it also changes old.club:
+    - User ann
+    + User newbie
+  Add !old.club to its Host line, or pass --server old.club if that's the same server.
+  """
+
+test "with no safe place, insert prints no file, and its advice works" with scenarios {
+  with_tool(() => {
+    wide = "Host tilde.club *.club\nUser newbie\n"
+    expect run_command("insert config - --keep old.club", input: wide) == failed(1, refusal)
+
+    write_file("config", "{tangled}Host old.club\n")
+    expect run_command("insert config -", input: wide) == failed(1, refusal)
+    expect run_command(
+      "insert config -",
+      input: wide.replace("*.club", "*.club !old.club"),
+    ).exit_code == 0
+    result = run_command("insert config - --server old.club", input: wide)
+    expect result.exit_code == 0 and result.stderr.contains("Settings for old.club:")
+    expect result.stderr.ends_with("any unlisted host that its wildcards match.\n")
+  })
+}
+
+test "input that insert can't use" with scenarios {
+  with_tool(() => {
+    expect run_command("insert config gone") == failed(2, "gone: no such file or folder")
+    expect run_command("insert config -", input: "Host t\nUsr ann")
+      == failed(2, "standard input, line 2: \"usr\" isn't a known keyword")
+    expect run_command("insert config -", input: "Host *.club\nPort 1")
+      == failed(2, "the recommended block names no host in full, so give one with --server")
+    expect run_command("insert config - --server mail", input: advice)
+      == failed(2, "the recommended block doesn't apply to mail")
+    expect run_command("insert config - --keep tilde.club", input: advice)
+      == failed(2, "tilde.club is the server, so --keep can't name it")
+
+    write_file("config", "Match all\n")
+    expect run_command("insert config -", input: advice)
+      == failed(2, "config, line 1: Match isn't supported")
   })
 }
 

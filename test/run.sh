@@ -22,6 +22,20 @@ printf 'Host *\n  User ann\nHost tilde\n  User newbie\n' > config
 expect_exit 0 "$PROGRAM" explain config tilde
 expect_text out 'overridden by line 2'
 
+# Bytes that aren't UTF-8, CR LF, trailing spaces and a last line with no ending all survive.
+printf '# caf\351  \r\n\r\n' > top
+printf '# \000all\r\nHost\t* \r\n\tUser = ann' > bottom
+cat top bottom > config
+printf 'Host tilde\n  User newbie' > advice
+printf 'Host tilde\r\n  User newbie\r\n\r\n' | cat top - bottom > expected
+expect_exit 0 "$PROGRAM" insert config advice
+cmp expected out
+expect_text err '+ User newbie'
+
+code=0
+"$PROGRAM" insert config advice > /dev/full 2> err || code=$?
+test "$code" = 3
+
 expect_exit 2 "$PROGRAM" explain missing
 expect_text err 'no such file or folder'
 

@@ -1,0 +1,59 @@
+// Describes what a revision does, to the file and to the server's settings.
+import diff
+import ./audience { Audience }
+import ./config { Block, Value }
+import ./display
+import ./hosts
+import ./resolve { Change }
+import ./revision { Conflict }
+
+const context_lines = 3
+
+pub fn report(before: [u8], after: [u8], recommended: Block, audience: Audience) -> Text {
+  var output = "Differences:\n"
+  for line in diff.unified(before, after, context_lines).utf8_lossy().lines() {
+    output.add(line.split('\t').map(part => display.text(part)).join("\t") + "\n")
+  }
+
+  old_blocks = config.parse(before)
+  new_blocks = config.parse(after)
+  for server in audience.servers {
+    changes =
+      resolve.changes(resolve.effective(old_blocks, server), resolve.effective(new_blocks, server))
+    if changes.is_empty() { continue }
+    output.add("\nSettings for {display.text(server.name)}:\n{list_changes(changes)}")
+  }
+
+  output.add("\nNo other listed host changes ({audience.others.size} checked).")
+  if recommended.patterns.any(
+    pattern => not pattern.is_negated and hosts.has_wildcard(pattern.glob)
+  ) {
+    output.add("\nThe block also applies to any unlisted host that its wildcards match.")
+  }
+
+  output
+}
+
+pub fn refusal(conflict: Conflict) -> Text {
+  name = display.text(conflict.host)
+  "there's no safe place for the block. Wherever it takes effect, it also changes {name}:\n"
+    + list_changes(conflict.changes)
+    + "Add !{name} to its Host line, or pass --server {name} if that's the same server."
+}
+
+fn list_changes(changes: [Change]) -> Text {
+  var output = ""
+  for change in changes {
+    for item in diff.items(change.before, change.after) {
+      output.add(match item {
+        :same(at, _) => row(" ", change.before[at])
+        :removed(at) => row("-", change.before[at])
+        :added(at) => row("+", change.after[at])
+      })
+    }
+  }
+
+  output
+}
+
+fn row(mark: Str, value: Value) -> Text { "  {mark} {value.keyword} {display.arguments(value)}\n" }
