@@ -69,6 +69,26 @@ pub fn is_command(keyword: Str) -> Bool {
   keyword is "ProxyCommand" | "LocalCommand" | "RemoteCommand" | "KnownHostsCommand"
 }
 
+const with_several_words = """
+  AddKeysToAgent CanonicalDomains CanonicalizePermittedCNAMEs ChannelTimeout GlobalKnownHostsFile
+  IPQoS LocalForward LogVerbose PermitRemoteOpen RekeyLimit RemoteForward SendEnv SetEnv
+  UserKnownHostsFile VersionAddendum
+  """
+
+pub fn takes_several_words(keyword: Str) -> Bool { with_several_words.words().has(keyword) }
+
+const flags = """
+  BatchMode CanonicalizeFallbackLocal CheckHostIP ClearAllForwardings Compression
+  EnableEscapeCommandline EnableSSHKeysign ExitOnForwardFailure ForkAfterAuthentication ForwardX11
+  ForwardX11Trusted GatewayPorts GSSAPIAuthentication GSSAPIDelegateCredentials GSSAPIKeyExchange
+  GSSAPIRenewalForcesRekey GSSAPITrustDns HashKnownHosts HostbasedAuthentication IdentitiesOnly
+  KbdInteractiveAuthentication NoHostAuthenticationForLocalhost PasswordAuthentication
+  PermitLocalCommand ProxyUseFdpass StdinNull StreamLocalBindUnlink TCPKeepAlive VisualHostKey
+  """
+
+// Whether the only values are yes and no.
+pub fn is_flag(keyword: Str) -> Bool { flags.words().has(keyword) }
+
 // Returns the name of the setting that a keyword sets. ssh takes only the first ProxyJump or
 // ProxyCommand, so those two set the same one.
 pub fn setting_name(keyword: Str) -> Text {
@@ -80,3 +100,4 @@ expect canonical("PubkeyAcceptedKeyTypes") == "PubkeyAcceptedAlgorithms"
 expect canonical("UseKeychain") == "usekeychain"
 expect is_known("User") and not is_known("usekeychain")
 expect accumulates("SendEnv") and not accumulates("SetEnv")
+expect with_several_words.words().all(is_known) and flags.words().all(is_known)

@@ -1,5 +1,5 @@
 // Reads the block that a server recommends, which is usually pasted from a web page.
-import ./config { Block, ParseError }
+import ./config { Block, ParseError, Value }
 import ./keywords
 
 // `lines` has the comments too, but no line endings and no blank lines at either end.
@@ -20,13 +20,43 @@ pub fn parse(text: [u8]) -> Recommendation {
     fail ParseError { line: block.line, reason: "the block has no settings" }
   }
 
-  // With one unknown keyword in the file, ssh refuses to connect to any host at all.
-  if block.settings.first_where(setting => not keywords.is_known(setting.value.keyword))
-      is some(odd) {
-    fail ParseError { line: odd.line, reason: "\"{odd.value.keyword}\" isn't a known keyword" }
+  // One line that ssh rejects stops it from connecting to any host at all.
+  if block.patterns.any(pattern => pattern.glob.is_empty()) {
+    fail ParseError { line: block.line, reason: "a pattern is empty" }
+  }
+
+  for setting in block.settings {
+    if mistake(setting.value) is some(reason) { fail ParseError { line: setting.line, reason } }
+  }
+
+  // A terminal's escape codes could hide a line, such as a ProxyCommand, from whoever reviews it.
+  for index, line in text.utf8_lossy().lines() {
+    if line.chars.any(char => char != '\t' and char.is_unsafe_to_print()) {
+      fail ParseError { line: index + 1, reason: "the line has a control character" }
+    }
   }
 
   Recommendation { block, lines: trimmed_lines(text) }
+}
+
+// Finds what pasting tends to leave behind, such as prose or a placeholder that wasn't filled in.
+fn mistake(value: Value) -> Text? {
+  keyword = value.keyword
+  if not keywords.is_known(keyword) { return "\"{keyword}\" isn't a known keyword" }
+  if value.words.any(word => word.is_empty()) { return "{keyword} has an empty value" }
+  if keywords.takes_several_words(keyword) { return none }
+
+  [word] = value.words else return "{keyword} takes just one word"
+  if keywords.is_flag(keyword)
+      and not ["yes", "no", "true", "false"].any(answer => word.equals_no_case_ascii(answer)) {
+    return "{keyword} takes yes or no"
+  }
+
+  if keyword == "Port" and not (word.to_int() is some(port) and 1 <= port <= 65535) {
+    return "Port takes a number from 1 to 65535"
+  }
+
+  none
 }
 
 fn trimmed_lines(text: [u8]) -> List<List<u8>> {
@@ -54,4 +84,26 @@ test "anything but one block of known settings is refused" {
     line: 3,
     reason: "\"then\" isn't a known keyword",
   }
+}
+
+test "a line that would stop ssh for every host is refused" {
+  line = each("User <your name>", `User ""`, "Port PORT", "Port 0", "Port 65536", "ForwardX11 ask")
+  expect parse("Host a\n{line}") fails ParseError { line: 2, .. }
+  expect parse("Host a ''\nPort 1") fails ParseError { line: 1, .. }
+}
+
+test "values that ssh takes are accepted" {
+  line = each(
+    "Port 65535",
+    "IdentitiesOnly YES",
+    "LocalForward 1 a:2",
+    "ProxyCommand nc %h %p",
+    "\tUser zoë # me",
+  )
+  expect parse("Host a\r\n{line}\r\n").block.settings.size == 1
+}
+
+test "a line can't be hidden from the reader" {
+  code = each("\u{1b}[8m", "\r", "\u{202e}")
+  expect parse("Host a\n# {code}.\nProxyCommand evil") fails ParseError { line: 2, .. }
 }
