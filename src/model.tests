@@ -1,0 +1,130 @@
+// Compares the program with a slow model that's written from the spec, on generated files.
+import ./audience
+import ./config
+import ./hosts
+import ./recommendation
+import ./resolve
+import ./revision
+import ./syntax { Word }
+
+// With few names, patterns and values, blocks often overlap.
+table Name | text: Str {
+  tilde    | "tilde"
+  tea      | "tea"
+  mail     | "mail"
+}
+
+table Glob | text: Str | matches: [Name] {
+  tilde    | "tilde"   | [:tilde]
+  tea      | "tea"     | [:tea]
+  mail     | "mail"    | [:mail]
+  t_star   | "t*"      | [:tilde, :tea]
+  has_i    | "*i?*"    | [:tilde, :mail]
+  star     | "*"       | [:tilde, :tea, :mail]
+}
+
+table Line | text: Str           | setting: Str | adds: Bool {
+  ann      | "User ann"          | "user"       | false
+  bob      | "User bob"          | "user"       | false
+  port     | "Port 2"            | "port"       | false
+  jump     | "ProxyJump gate"    | "proxy"      | false
+  command  | "ProxyCommand gate" | "proxy"      | false
+  key_a    | "IdentityFile a"    | "key"        | true
+  key_b    | "IdentityFile b"    | "key"        | true
+}
+
+type Lines = List<Line> where it.size <= 4
+data Section { first: Glob, second: Glob?, except: Glob?, lines: Lines }
+type Sections = List<Section> where it.size <= 5
+
+fn Section.covers(self, name: Name) -> Bool {
+  is_named = @first.matches.has(name) or (@second is some(glob) and glob.matches.has(name))
+  is_named and not (@except is some(excluded) and excluded.matches.has(name))
+}
+
+fn Section.written(self) -> Text {
+  var heading = "Host {@first.text}"
+  if @except is some(glob) { heading.add(" !{glob.text}") }
+  if @second is some(glob) { heading.add(" {glob.text}") }
+  "# About {@first.text}\n{heading}\n{written(@lines)}"
+}
+
+fn written(lines: [Line]) -> Text { lines.map(line => "\t{line.text} \n").join("") }
+
+fn file_of(top: Lines, sections: [Section]) -> Text {
+  written(top) + sections.map(section => section.written()).join("")
+}
+
+// The top of the file acts as a block for every host.
+fn all_sections(top: Lines, sections: [Section]) -> List<Section> {
+  [Section { first: :star, second: none, except: none, lines: top }] + sections
+}
+
+// Returns the lines in effect, sorted by setting.
+fn model(sections: [Section], name: Name) -> List<Line> {
+  var kept = List<Line>()
+  for line in sections.filter(section => section.covers(name)).flat_map(section => section.lines) {
+    is_taken = if line.adds { kept.has(line) } else { kept.any(had => had.setting == line.setting) }
+    if not is_taken { kept.push(line) }
+  }
+
+  kept.sorted_by(line => line.setting)
+}
+
+// Returns the same, as the program reads it.
+fn actual(text: [u8], name: Name) -> List<Line> {
+  blocks = config.parse(text)
+  host = hosts.look_up([copy name.text.bytes], blocks)[0]
+  values = resolve.effective(blocks, host).values().flat_map(group => group)
+  lines = values.map(value => {
+    said = "{value.keyword} {value.words[0].utf8_lossy()}"
+    Line.all.first_where(line => line.text == said) else panic("an unknown line")
+  })
+
+  lines.sorted_by(line => line.setting)
+}
+
+test "each host's settings agree with the model" (top: Lines, sections: Sections, name: Name) {
+  expect actual(file_of(top, sections), name) == model(all_sections(top, sections), name)
+}
+
+// The server is tilde. `wide` is a second pattern, which may take in the other two.
+test "a revision is safe, and is only refused if no place is" (
+  top: Lines,
+  sections: Sections,
+  wide: Glob?,
+  first_line: Line,
+  second_line: Line?,
+) {
+  lines: Lines = if second_line is some(second) { [first_line, second] } else { [first_line] }
+  advice = Section { first: :tilde, second: wide, except: none, lines }
+  servers = Name.all.filter(name => name is :tilde or wide?.text == name.text)
+  others = Name.all.filter(name => not servers.has(name))
+  before = all_sections(top, sections)
+  wanted = model([advice], :tilde)
+  safe_files = List
+    .filled_by(before.size + 1, at => before[..at] + [advice] + before[at..])
+    .filter(
+      after => servers.all(name => wanted.all(line => model(after, name).has(line)))
+        and others.all(name => model(after, name) == model(before, name))
+    )
+
+  text = file_of(top, sections)
+  recommended = recommendation.parse(advice.written())
+  var kept = List<Word>()
+  for name in others { kept.push(name.text.bytes) }
+  everyone = audience.gather(config.parse(text), recommended.block, [], kept)
+  outcome = revision.revise(text, recommended, everyone) catch revision.Conflict(_) {
+    expect safe_files.is_empty()
+    return
+  }
+
+  revised = outcome?.text else text.bytes
+  for name in others { expect actual(revised, name) == model(before, name) }
+  for name in servers {
+    // The server gains the recommended lines, and only loses the values that those replace.
+    unreplaced = model(before, name)
+      .filter(had => had.adds or not wanted.any(line => line.setting == had.setting))
+    expect Set.of(actual(revised, name)) == Set.of(wanted + unreplaced)
+  }
+}
