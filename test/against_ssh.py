@@ -1,0 +1,79 @@
+#!/usr/bin/env python3
+"""Compares the built program with what OpenSSH itself makes of random files, by `ssh -G`."""
+import os
+import random
+import re
+import shutil
+import subprocess
+import sys
+
+if not shutil.which("ssh"):
+    with open(os.environ["SKIP_FILE"], "w") as skip:
+        skip.write("ssh isn't installed")
+    sys.exit(0)
+
+OTHERS = ["mail.club", "work", "Tilde.club"]
+SERVER = "tilde.club"
+PATTERNS = OTHERS + [SERVER, "*", "*", "*.club", "?i*", "!work", "!*.club", '"w*"']
+LINES = [
+    "User ann", "user=bob", 'USER = "cy" # me', "Port 22", "Port\t2222", "HostName a.example",
+    "IdentityFile one", "IdentityFile 'two keys'", r"IdentityFile two\ keys", "CertificateFile c",
+    "LocalForward 8000 a:80", "LocalForward 8001 a:80", "DynamicForward 1080",
+    "RemoteForward 9000 a:90", "SendEnv A", "SendEnv B C", "SetEnv A=1", "SetEnv B=2",
+    "ProxyJump gate", "ProxyCommand nc %h %p # x", "KeepAlive no", "TCPKeepAlive yes",
+]
+random.seed(1)
+
+
+def some_lines(low, high):
+    return "".join(f"  {line}\n" for line in random.choices(LINES, k=random.randint(low, high)))
+
+
+def ssh_settings(text, host):
+    with open("for_ssh", "w", newline="") as file:
+        file.write(text)
+    lines = subprocess.check_output(["ssh", "-TG", "-F", "for_ssh", host], text=True).splitlines()
+    return list(dict.fromkeys(lines))  # ssh lists a repeated SendEnv twice.
+
+
+def untangle(*arguments, given=""):
+    return subprocess.run([os.environ["PROGRAM"], *arguments], input=given.encode(), capture_output=True)
+
+
+def lines_in_effect(host):
+    report = untangle("explain", "config", host)
+    assert report.returncode == 0, report
+    rows = [re.split(r"  +", row.strip()) for row in report.stdout.decode().splitlines()[2:]]
+    return "".join(f"{row[0]} {row[4]}\n" for row in rows if row[3] in ("wins", "adds"))
+
+
+exit_codes = []
+for _ in range(60):
+    text = some_lines(0, 1)
+    for _ in range(random.randint(0, 5)):
+        text += f"# A block\nHost {' '.join(random.sample(PATTERNS, 2))}\n{some_lines(0, 5)}"
+    text = text.replace("\n", random.choice(["\n", "\r\n"]))
+    with open("config", "w", newline="") as file:
+        file.write(text)
+
+    # The lines that explain says are in effect mean the same to ssh as the whole file does.
+    for host in [SERVER, random.choice(OTHERS)]:
+        assert ssh_settings(lines_in_effect(host), host) == ssh_settings(text, host), (text, host)
+
+    advice = f"Host {SERVER} {random.choice(['', '*.club'])}\n{some_lines(1, 3)}"
+    result = untangle("insert", "config", "-", *(f"--keep={host}" for host in OTHERS), given=advice)
+    exit_codes.append(result.returncode)
+    if result.returncode == 1:
+        assert "*" in advice and not result.stdout, (text, advice)
+        continue
+
+    assert result.returncode == 0, result
+    revised = result.stdout.decode()
+    for host in OTHERS:
+        assert ssh_settings(revised, host) == ssh_settings(text, host), (text, advice, host)
+
+    # The server gets what it would if the recommendation came first, though keys may be reordered.
+    ideal = f"{advice}Host *\n{text}"
+    assert set(ssh_settings(revised, SERVER)) == set(ssh_settings(ideal, SERVER)), (text, advice)
+
+assert exit_codes.count(0) >= 20 and exit_codes.count(1) >= 5, exit_codes
