@@ -89,14 +89,7 @@ test "each host's settings agree with the model" (top: Lines, sections: Sections
 }
 
 // The server is tilde. `wide` is a second pattern, which may take in the other two.
-test "a revision is safe, and is only refused if no place is" (
-  top: Lines,
-  sections: Sections,
-  wide: Glob?,
-  first_line: Line,
-  second_line: Line?,
-) {
-  lines: Lines = if second_line is some(second) { [first_line, second] } else { [first_line] }
+fn check_revision(top: Lines, sections: [Section], wide: Glob?, lines: Lines) {
   advice = Section { first: :tilde, second: wide, except: none, lines }
   servers = Name.all.filter(name => name is :tilde or wide?.text == name.text)
   others = Name.all.filter(name => not servers.has(name))
@@ -126,5 +119,33 @@ test "a revision is safe, and is only refused if no place is" (
     unreplaced = model(before, name)
       .filter(had => had.adds or not wanted.any(line => line.setting == had.setting))
     expect Set.of(actual(revised, name)) == Set.of(wanted + unreplaced)
+  }
+}
+
+test "a revision is safe, and is only refused if no place is" (
+  top: Lines,
+  sections: Sections,
+  wide: Glob?,
+  first: Line,
+  second: Line?,
+) {
+  check_revision(top, sections, wide, if second is some(line) { [first, line] } else { [first] })
+}
+
+// Random files seldom have just one safe place, so this tries every small one.
+test "the same, for every file of three short blocks" {
+  var choices = List<Section>()
+  for glob in [Glob.tilde, :mail, :star] {
+    for line in [Line.ann, :bob, :key_a, :key_b] {
+      choices.push(Section { first: glob, second: none, except: none, lines: [line] })
+    }
+  }
+
+  for first in choices {
+    for second in choices {
+      for third in choices {
+        check_revision([], [first, second, third], :has_i, [:bob, :key_a])
+      }
+    }
   }
 }
