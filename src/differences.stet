@@ -41,16 +41,23 @@ pub fn refusal(conflict: Conflict) -> Text {
     + "Add !{name} to its Host line, or pass --server {name} if that's the same server."
 }
 
-fn list_changes(changes: [Change]) -> Text {
+fn list_changes(changes: [Change]) -> Text { changes.map(show_change).join("") }
+
+// A key that only moves isn't shown as removed, which would alarm its owner.
+fn show_change(change: Change) -> Text {
+  had = Set.of(change.before)
+  has = Set.of(change.after)
   var output = ""
-  for change in changes {
-    for item in diff.items(change.before, change.after) {
-      output.add(match item {
-        :same(at, _) => row(" ", change.before[at])
-        :removed(at) => row("-", change.before[at])
-        :added(at) => row("+", change.after[at])
-      })
-    }
+  for value in change.before {
+    if not has.has(value) { output.add(row("-", value)) }
+  }
+
+  for value in change.after {
+    output.add(row(if had.has(value) { " " } else { "+" }, value))
+  }
+
+  if change.before.filter(value => has.has(value)) != change.after.filter(value => had.has(value)) {
+    output.add("    ({change.name} has a new order)\n")
   }
 
   output

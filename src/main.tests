@@ -117,6 +117,16 @@ test "insert prints the revised file and the differences, and saves nothing" wit
   })
 }
 
+test "a key that moves up is shown as a new order" with scenarios {
+  with_tool(() => {
+    write_file("config", "Host *\nUser ann\nIdentityFile a\nIdentityFile b\n")
+    report = run_command("insert config -", input: "Host t\nIdentityFile b\nUser bob").stderr
+    expect report.contains(
+      "t:\n    IdentityFile b\n    IdentityFile a\n    (IdentityFile has a new order)\n"
+    )
+  })
+}
+
 test "inserting the same block again adds nothing" with scenarios {
   with_tool(() => {
     revised = run_command("insert config -", input: advice).stdout
