@@ -19,6 +19,11 @@ pub proof fn which_lines_compete(a: Value, b: Value) {
   } else if a.keyword == b.keyword {
     slot_of(a) == slot_of(b)
   }
+
+  // Only the two ways to name a proxy shut out another keyword.
+  claim if a.keyword != b.keyword and slot_of(a) == slot_of(b) {
+    a.keyword is "ProxyJump" | "ProxyCommand" or b.keyword is "ProxyJump" | "ProxyCommand"
+  }
 }
 
 spec fn first_in(settings: [Setting], slot: Slot) -> Setting? {
