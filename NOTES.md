@@ -12,3 +12,13 @@
 4. After a revision, the server really gets every recommended setting.
 5. A revision leaves the settings of every other listed host exactly as they were.
 6. My comments and all my other lines survive byte for byte, and my file is never written to.
+
+## Other rules
+- Patterns are case-sensitive, a `?` is one byte, and a backslash in a pattern is an ordinary character. A line with only `!` patterns matches nobody.
+- Keywords ignore case, and an older name such as `KeepAlive` sets the same thing as its current one. An unknown keyword in the member's file counts as single-valued.
+- Values are compared as text once their quotes are off, so `yes` and `true` differ. A command is the whole rest of its line.
+- A repeat of an accumulated value adds nothing. For another host, a new order of its keys is a change.
+- A comment that starts at the margin just above a Host line stays with that line. New lines end as the file's first line does, and a last line with no ending gets one if the block goes after it.
+- If the server has every recommended value already, the file is printed unchanged, even if the block's wildcards would cover more hosts.
+- A copy of the block that the member pasted earlier is left where it is.
+- A host's name on the command line can't have `user@`.

@@ -1,0 +1,3 @@
+Host tilde.club
+  User newbie
+  IdentityFile ~/.ssh/tilde
