@@ -44,6 +44,7 @@ pub fn winners(blocks: [Block], host: Host) -> Map<Slot, Setting> {
 
   var found = Map<Slot, Setting>()
   for done, block in blocks {
+    // The rule holds of the blocks so far, and a later block only fills slots that are still free.
     invariant every slot: Slot { found.get(slot) == first_match(blocks[..done], host, slot) }
 
     if applies(block, host) { fill_free_slots(edit found, block.settings) }
