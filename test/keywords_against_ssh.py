@@ -1,0 +1,132 @@
+#!/usr/bin/env python3
+"""Asks OpenSSH how each keyword behaves, by `ssh -G`, and expects the built program to agree."""
+import functools
+import os
+import re
+import shutil
+import subprocess
+import sys
+
+if not shutil.which("ssh"):
+    with open(os.environ["SKIP_FILE"], "w") as skip:
+        skip.write("ssh isn't installed")
+    sys.exit(0)
+
+HOST = "127.0.0.1"  # With CanonicalizePermittedCNAMEs, even ssh -G would look a name up.
+
+FLAGS = """
+    BatchMode CanonicalizeFallbackLocal CheckHostIP ClearAllForwardings Compression
+    EnableEscapeCommandline EnableSSHKeysign ExitOnForwardFailure ForkAfterAuthentication ForwardX11
+    ForwardX11Trusted GatewayPorts GSSAPIAuthentication GSSAPIDelegateCredentials GSSAPIKeyExchange
+    GSSAPIRenewalForcesRekey GSSAPITrustDns HashKnownHosts HostbasedAuthentication IdentitiesOnly
+    KbdInteractiveAuthentication NoHostAuthenticationForLocalhost PasswordAuthentication
+    PermitLocalCommand ProxyUseFdpass StdinNull StreamLocalBindUnlink TCPKeepAlive VisualHostKey"""
+
+# Two different values, and the keywords that take them.
+GROUPS = {
+    ("yes", "no"): FLAGS + """
+        AddKeysToAgent ControlMaster ForwardAgent PubkeyAuthentication RequestTTY
+        StrictHostKeyChecking Tunnel UpdateHostKeys VerifyHostKeyDNS""",
+    ("2001", "2002"): """
+        CanonicalizeMaxDots ConnectionAttempts ConnectTimeout ControlPersist DynamicForward
+        ForwardX11Timeout NumberOfPasswordPrompts Port RekeyLimit RequiredRSASize
+        ServerAliveCountMax ServerAliveInterval TunnelDevice""",
+    ("a", "b"): """
+        BindAddress BindInterface CanonicalDomains CertificateFile ControlPath EscapeChar
+        GlobalKnownHostsFile HostKeyAlias HostName IdentityAgent IdentityFile IgnoreUnknown
+        KbdInteractiveDevices KnownHostsCommand LocalCommand LogVerbose PKCS11Provider
+        PreferredAuthentications ProxyCommand ProxyJump RemoteCommand RevokedHostKeys
+        SecurityKeyProvider SendEnv User UserKnownHostsFile XAuthLocation""",
+    ("ssh-ed25519", "rsa-sha2-512"): """
+        CASignatureAlgorithms HostbasedAcceptedAlgorithms HostKeyAlgorithms
+        PubkeyAcceptedAlgorithms""",
+    ("1 a:1", "2 a:2"): "LocalForward RemoteForward",
+    ("a:1", "a:2"): "CanonicalizePermittedCNAMEs PermitRemoteOpen",
+    ("inet", "inet6"): "AddressFamily",
+    ("aes128-ctr", "aes256-ctr"): "Ciphers",
+    ("md5", "sha256"): "FingerprintHash",
+    ("af11", "af12"): "IPQoS",
+    ("curve25519-sha256", "ecdh-sha2-nistp256"): "KexAlgorithms",
+    ("ERROR", "INFO"): "LogLevel",
+    ("hmac-sha2-256", "hmac-sha2-512"): "MACs",
+    ("none", "default"): "SessionType",
+    ("A=1", "B=2"): "SetEnv",
+    ("0177", "0077"): "StreamLocalBindMask",
+    ("USER", "AUTH"): "SyslogFacility",
+}
+VALUES = {keyword: values for values, keywords in GROUPS.items() for keyword in keywords.split()}
+
+OLDER_NAMES = {
+    "ChallengeResponseAuthentication": "KbdInteractiveAuthentication",
+    "DSAAuthentication": "PubkeyAuthentication",
+    "HostbasedKeyTypes": "HostbasedAcceptedAlgorithms",
+    "IdentityFile2": "IdentityFile",
+    "KeepAlive": "TCPKeepAlive",
+    "ProtocolKeepAlives": "ServerAliveInterval",
+    "PubkeyAcceptedKeyTypes": "PubkeyAcceptedAlgorithms",
+    "SetupTimeOut": "ServerAliveInterval",
+    "SkeyAuthentication": "KbdInteractiveAuthentication",
+    "SmartcardDevice": "PKCS11Provider",
+    "TISAuthentication": "KbdInteractiveAuthentication",
+}
+
+
+def run(lines, *command):
+    with open("config", "w") as file:
+        file.write(f"Host {HOST}\n" + "".join(f"{line}\n" for line in lines))
+    return subprocess.run(command, capture_output=True, text=True)
+
+
+@functools.cache
+def ssh(*lines):
+    # Without a command, ssh refuses ForkAfterAuthentication, and with one it refuses RemoteCommand.
+    command = [] if "RemoteCommand" in lines[0] else ["true"]
+    return run(lines, "ssh", "-G", "-F", "config", HOST, *command)
+
+
+def ssh_settings(*lines):
+    result = ssh(*lines)
+    assert result.returncode == 0, (lines, result.stderr)
+    return result.stdout
+
+
+def is_known_to_ssh(keyword, value):
+    # Some keywords come from Debian's patches.
+    return not re.search("Bad configuration option|Unsupported", ssh(f"{keyword} {value}").stderr)
+
+
+def effects(*lines):
+    report = run(lines, os.environ["PROGRAM"], "explain", "config")
+    assert report.returncode == 0, report
+    return [re.split(r"  +", row.strip())[3] for row in report.stdout.splitlines()[2:]]
+
+
+def check_rivals(first, second):
+    is_shut_out = ssh_settings(first, second) == ssh_settings(first)
+    if first.startswith("StreamLocalBindMask"):
+        is_shut_out = True  # OpenSSH 9.2 takes the last one, but the spec says first. See NOTES.md.
+    expected = ["wins", "overridden by line 2"] if is_shut_out else ["adds", "adds"]
+    assert effects(first, second) == expected, (first, second, expected)
+
+
+known = [keyword for keyword, (value, _) in VALUES.items() if is_known_to_ssh(keyword, value)]
+assert len(known) >= 90, known
+
+for keyword in known:
+    first, second = (f"{keyword} {value}" for value in VALUES[keyword])
+    assert ssh_settings(first) != ssh_settings(second), f"ssh -G doesn't show {keyword}"
+    check_rivals(first, second)
+
+    # Only a command keeps what looks like a comment.
+    commented = f"{first} # why"
+    is_comment = ssh_settings(commented) == ssh_settings(first)
+    assert (effects(first, commented)[1] == "repeats line 2") == is_comment, commented
+
+for older, keyword in OLDER_NAMES.items():
+    one, two = VALUES[keyword]
+    if is_known_to_ssh(older, one):
+        assert all(ssh_settings(f"{older} {v}") == ssh_settings(f"{keyword} {v}") for v in (one, two))
+        check_rivals(f"{older} {one}", f"{keyword} {two}")
+
+check_rivals("ProxyJump a", "ProxyCommand b")
+check_rivals("ProxyCommand b", "ProxyJump a")
