@@ -77,6 +77,16 @@ const with_several_words = """
 
 pub fn takes_several_words(keyword: Str) -> Bool { with_several_words.words().has(keyword) }
 
+// Of those, the ones that don't take a list.
+pub fn takes_at_most_two_words(keyword: Str) -> Bool {
+  keyword is "AddKeysToAgent" | "IPQoS" | "LocalForward" | "RekeyLimit" | "RemoteForward"
+}
+
+// Whether OpenSSH 9.2 takes the value even from a block that doesn't match.
+pub fn reaches_every_host(keyword: Str) -> Bool {
+  keyword is "StreamLocalBindMask" | "SyslogFacility"
+}
+
 const flags = """
   BatchMode CanonicalizeFallbackLocal CheckHostIP ClearAllForwardings Compression
   EnableEscapeCommandline EnableSSHKeysign ExitOnForwardFailure ForkAfterAuthentication ForwardX11

@@ -44,11 +44,11 @@ fn mistake(value: Value) -> Text? {
   keyword = value.keyword
   if not keywords.is_known(keyword) { return "\"{keyword}\" isn't a known keyword" }
   if value.words.any(word => word.is_empty()) { return "{keyword} has an empty value" }
-  if keywords.takes_several_words(keyword) { return none }
+  if keywords.reaches_every_host(keyword) { return "ssh would apply {keyword} to every host" }
+  if keywords.takes_several_words(keyword) { return wrong_word_count(value) }
 
   [word] = value.words else return "{keyword} takes just one word"
-  if keywords.is_flag(keyword)
-      and not ["yes", "no", "true", "false"].any(answer => word.equals_no_case_ascii(answer)) {
+  if keywords.is_flag(keyword) and not is_yes_or_no(keyword, word) {
     return "{keyword} takes yes or no"
   }
 
@@ -57,6 +57,23 @@ fn mistake(value: Value) -> Text? {
   }
 
   none
+}
+
+fn wrong_word_count(value: Value) -> Text? {
+  match (value.keyword[..], value.words) {
+    ("LocalForward", [_]) => "LocalForward needs a target"
+    ("AddKeysToAgent", [first, _]) if not first.equals_no_case_ascii("confirm") =>
+      "AddKeysToAgent takes a second word only after confirm"
+    (keyword, [_, _, _, ..]) if keywords.takes_at_most_two_words(keyword) =>
+      "{keyword} takes at most two words"
+    else => none
+  }
+}
+
+// ssh also takes true and false, for every flag but Compression.
+fn is_yes_or_no(keyword: Str, word: [u8]) -> Bool {
+  answer = word.lower_ascii().utf8_lossy()
+  answer is "yes" | "no" or (answer is "true" | "false" and keyword != "Compression")
 }
 
 fn trimmed_lines(text: [u8]) -> List<List<u8>> {
@@ -92,10 +109,34 @@ test "a line that would stop ssh for every host is refused" {
   expect parse("Host a ''\nPort 1") fails ParseError { line: 1, .. }
 }
 
+test "so is a word too many or too few, or true for Compression" {
+  line = each(
+    "LocalForward 1 a:2 (optional)",
+    "LocalForward 1",
+    "RemoteForward 1 a:2 x",
+    "RekeyLimit 1G 1h x",
+    "IPQoS af11 af12 x",
+    "AddKeysToAgent yes please",
+    "AddKeysToAgent confirm 1h x",
+    "Compression true",
+  )
+  expect parse("Host a\n{line}") fails ParseError { line: 2, .. }
+}
+
+test "a setting that ssh wouldn't keep to the server is refused" {
+  line = each("StreamLocalBindMask 0111", "SyslogFacility AUTH")
+  expect parse("Host a\n{line}") fails ParseError { line: 2, .. }
+}
+
 test "values that ssh takes are accepted" {
   line = each(
     "Port 65535",
     "IdentitiesOnly YES",
+    "IdentitiesOnly true",
+    "Compression yes",
+    "AddKeysToAgent confirm 1h",
+    "SendEnv A B C",
+    "RemoteForward 1",
     "LocalForward 1 a:2",
     "ProxyCommand nc %h %p",
     "\tUser zoë # me",

@@ -130,3 +130,30 @@ for older, keyword in OLDER_NAMES.items():
 
 check_rivals("ProxyJump a", "ProxyCommand b")
 check_rivals("ProxyCommand b", "ProxyJump a")
+
+
+def is_accepted(line):
+    result = run([line], os.environ["PROGRAM"], "insert", os.devnull, "config")
+    assert result.returncode in (0, 2), result
+    return result.returncode == 0
+
+
+# A recommended line is accepted just if ssh takes it, and keeps it from other hosts.
+FOR_EVERY_HOST = ["StreamLocalBindMask", "SyslogFacility"]  # in OpenSSH 9.2
+for keyword in known:
+    one, two = VALUES[keyword]
+    lines = [f"{keyword} {value}" for value in (one, two)]
+    leaks = any(ssh_settings("#", "Host other", line) != ssh_settings("#") for line in lines)
+    assert keyword in FOR_EVERY_HOST or not leaks, f"{keyword} reaches other hosts"
+    assert is_accepted(lines[0]) == (keyword not in FOR_EVERY_HOST), lines[0]
+
+    if keyword in FLAGS.split():
+        lines = [f"{keyword} {answer}" for answer in ("YES", "true", "False", "maybe")]
+    else:
+        last = two.split()[-1]
+        lines = [f"{keyword} {one.split()[0]}{f' {last}' * extra}" for extra in (0, 1, 2)]
+    for line in lines:
+        if ssh(line).returncode != 0:
+            assert not is_accepted(line), f"{line} would stop ssh for every host"
+        elif keyword not in FOR_EVERY_HOST + ["ProxyJump"]:  # ssh lets a jump host have spaces.
+            assert is_accepted(line), line
