@@ -162,6 +162,80 @@ test "with no safe place, insert prints no file, and its advice works" with scen
   })
 }
 
+fn bracket_warning(file: Str, line: Int) -> Text {
+  "untangle: warning: {file}, line {line}: "
+    + "[...] is read as a set of characters here, but OpenSSH takes it literally\n"
+}
+
+test "insert warns of brackets in either file, even in a negated pattern" with scenarios {
+  with_tool(() => {
+    result = run_command("insert config -", input: "# ours\nHost t t[12]\nPort 1")
+    expect result.exit_code == 0
+    expect result.stderr.starts_with("{bracket_warning("standard input", 2)}\nDifferences:")
+
+    write_file("config", "Host web[12]\nHost a\nHost * !db[12]\n")
+    expect run_command("insert config -", input: "Host t\nPort 1").stderr
+      .starts_with("{bracket_warning("config", 1)}{bracket_warning("config", 3)}\nDifferences:")
+  })
+}
+
+// This color code hides what follows it, and io.print_error would let it through.
+const conceal = "\u{1b}[8m"
+const conceal_shown = "\u{fffd}[8m"
+
+test "the differences show the member's control characters, and the file keeps them"
+    with scenarios {
+  with_tool(() => {
+    file = "# a{conceal}\rb\u{202e}\nHost *\n\tUser ann{conceal}\n"
+    write_file("config", file)
+    result = run_command("insert config -", input: "Host t\nUser bob")
+    expect result.stdout == "Host t\nUser bob\n\n{file}"
+    expect result.stderr.lines()[6..] == [
+      " # a{conceal_shown}\u{fffd}b\u{fffd}",
+      " Host *",
+      " \tUser ann{conceal_shown}",
+      "",
+      "Settings for t:",
+      "  - User ann{conceal_shown}",
+      "  + User bob",
+      "",
+      "No other listed host changes (0 checked).",
+    ]
+  })
+}
+
+test "no report or refusal has a control character from a name or a value" with scenarios {
+  with_tool(() => {
+    host = "m{conceal}"
+    write_file("config", "Host * {host}\nUser 'a {conceal}'\nProxyCommand {conceal}\n")
+    write_file("wide", "Host t m*\nUser bob\nProxyJump gate\n")
+    write_file("narrow", "Host t\nUser bob\n")
+    write_file("bad{conceal}", "Match all\n")
+    (command, exit_code) = each(
+      ("explain config {host}", 0),
+      ("explain narrow {host}", 0),
+      ("explain bad{conceal}", 2),
+      ("insert config wide --keep {host}", 1),
+      ("insert config wide --server {host}", 0),
+      ("insert config wide --server {host} --keep {host}", 2),
+      ("insert config narrow --server {host}", 2),
+    )
+    result = run_command(command)
+    shown = result.stderr + (if command.starts_with("explain") { result.stdout } else { "" })
+    expect result.exit_code == exit_code
+    expect shown.contains(conceal_shown) and not shown.has(0x1b)
+  })
+}
+
+test "only the server's names that change are reported, with what each gains" with scenarios {
+  with_tool(() => {
+    write_file("config", "Host u\nPort 1\n")
+    expect run_command("insert config -", input: "Host t u\nPort 1").stderr.ends_with(
+      " Port 1\n\nSettings for t:\n  + Port 1\n\nNo other listed host changes (0 checked).\n"
+    )
+  })
+}
+
 test "input that insert can't use" with scenarios {
   with_tool(() => {
     expect run_command("insert config gone") == failed(2, "gone: no such file or folder")
