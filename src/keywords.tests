@@ -4,7 +4,7 @@ import ./config { Value }
 import ./hosts
 import ./resolve
 
-fn values_in_effect(text: Str) -> List<Value> {
+fn winning_values(text: Str) -> List<Value> {
   blocks = config.parse(text)
   host = hosts.look_up(["tilde".bytes], blocks)[0]
   resolve.winners(blocks, host).values().map(setting => setting.value)
@@ -20,19 +20,19 @@ fn keywords_where(passes: fn(Str) -> Bool fails config.ParseError) -> Text {
 }
 
 test "just six settings take a value from a second block" {
-  expect keywords_where(name => values_in_effect("{name} 1\nHost *\n{name} 2").size == 2)
+  expect keywords_where(name => winning_values("{name} 1\nHost *\n{name} 2").size == 2)
     == "CertificateFile DynamicForward IdentityFile LocalForward RemoteForward SendEnv"
 }
 
 test "just four settings take the whole rest of their line" {
   expect keywords_where(
-    name => values_in_effect("{name} a  'b' # c")[0].words == ["a  'b' # c".bytes]
+    name => winning_values("{name} a  'b' # c")[0].words == ["a  'b' # c".bytes]
   ) == "KnownHostsCommand LocalCommand ProxyCommand RemoteCommand"
 }
 
 test "just one keyword is shut out by another" {
   text = current_names.words().map(name => "{name} no\n").join("")
-  kept = values_in_effect(text).map(value => value.keyword)
+  kept = winning_values(text).map(value => value.keyword)
   expect keywords_where(name => not kept.has(name)) == "ProxyJump"
 }
 
@@ -50,7 +50,7 @@ test "an older name sets the same thing as its current one" {
     ("SmartcardDevice", "PKCS11Provider"),
     ("TISAuthentication", "KbdInteractiveAuthentication"),
   )
-  expect values_in_effect("{older} no\n{current} no")
+  expect winning_values("{older} no\n{current} no")
     == [Value { keyword: current, words: ["no".bytes] }]
 }
 

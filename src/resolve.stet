@@ -38,27 +38,90 @@ pub spec fn first_match(blocks: [Block], host: Host, slot: Slot) -> Setting? {
   first_in(block.settings, slot)
 }
 
+// Every line of every block that applies to the host, in the order of the file.
+pub spec fn matching_lines(blocks: [Block], host: Host) -> [Setting] {
+  blocks.flat_map(block => if applies(block, host) { block.settings } else { [] })
+}
+
+// The spec's rules for a whole setting, in words that don't depend on slots or on `winners`. One
+// that accumulates has each different value in the order of the file, and any other has the first.
+pub spec fn values_in_effect(blocks: [Block], host: Host, name: Text) -> [Value] {
+  kept_values(matching_lines(blocks, host), name)
+}
+
+spec fn kept_values(lines: [Setting], name: Text) -> [Value] {
+  values = values_of(lines, name)
+  if keywords.accumulates(name) { without_repeats(values) } else { values[..min(1, values.size)] }
+}
+
+spec fn values_of(lines: [Setting], name: Text) -> [Value] {
+  lines.filter(line => keywords.setting_name(line.value.keyword) == name).map(line => line.value)
+}
+
+spec fn without_repeats(values: [Value]) -> [Value] {
+  claim every value: Value { result.has(value) == values.has(value) }
+
+  last = values.last() else return []
+  earlier = values[..values.size - 1]
+  without_repeats(earlier) + if earlier.has(last) { [] } else { [last] }
+}
+
+// A host never loses a key or a forward that's meant for it, and never gets another host's value.
+pub proof fn nothing_is_lost_or_borrowed(blocks: [Block], host: Host, value: Value) {
+  spec is_in_effect =
+    values_in_effect(blocks, host, keywords.setting_name(value.keyword)).has(value)
+  spec is_meant =
+    blocks.any(block => applies(block, host) and block.settings.any(line => line.value == value))
+  claim if is_in_effect { is_meant }
+  claim if is_meant and keywords.accumulates(value.keyword) { is_in_effect }
+}
+
 // Returns the lines that take effect, in the order of the file.
 pub fn winners(blocks: [Block], host: Host) -> Map<Slot, Setting> {
   claim every slot: Slot { result.get(slot) == first_match(blocks, host, slot) }
+  claim has_winners_of(result, matching_lines(blocks, host))
 
   var found = Map<Slot, Setting>()
   for done, block in blocks {
     // The rule holds of the blocks so far, and a later block only fills slots that are still free.
     invariant every slot: Slot { found.get(slot) == first_match(blocks[..done], host, slot) }
+    invariant has_winners_of(found, matching_lines(blocks[..done], host))
 
-    if applies(block, host) { fill_free_slots(edit found, block.settings) }
+    spec earlier = matching_lines(blocks[..done], host)
+    if applies(block, host) {
+      fill_free_slots(edit found, block.settings, proof_only(earlier))
+    }
   }
 
   found
 }
 
-fn fill_free_slots(edit found: Map<Slot, Setting>, settings: [Setting]) {
+// Whether `found` has the first of these lines for each slot, and has them in order.
+spec fn has_winners_of(found: Map<Slot, Setting>, lines: [Setting]) -> Bool {
+  found.values() == first_of_each_slot(lines)
+    and every slot: Slot { found.get(slot) == first_in(lines, slot) }
+}
+
+spec fn first_of_each_slot(lines: [Setting]) -> [Setting] {
+  last = lines.last() else return []
+  earlier = lines[..lines.size - 1]
+  is_first = first_in(earlier, slot_of(last.value)) is none
+  first_of_each_slot(earlier) + if is_first { [last] } else { [] }
+}
+
+fn fill_free_slots(
+  edit found: Map<Slot, Setting>,
+  settings: [Setting],
+  earlier: ProofOnly<List<Setting>>,
+) {
+  proved require has_winners_of(found, earlier)
+  claim has_winners_of(found, earlier + settings)
   claim every slot: Slot {
     found.get(slot) == ((old found).get(slot) else first_in(settings, slot))
   }
 
   for done, setting in settings {
+    invariant has_winners_of(found, earlier + settings[..done])
     invariant every slot: Slot {
       found.get(slot) == ((old found).get(slot) else first_in(settings[..done], slot))
     }
@@ -72,16 +135,22 @@ fn fill_free_slots(edit found: Map<Slot, Setting>, settings: [Setting]) {
 // setting that accumulates has more than one.
 pub type Effective = Map<Text, List<Value>>
 
-spec fn values_of(lines: [Setting], name: Text) -> [Value] {
-  lines.filter(line => keywords.setting_name(line.value.keyword) == name).map(line => line.value)
-}
-
 pub fn effective(blocks: [Block], host: Host) -> Effective {
   claim every name: Text {
     (result.get(name) else []) == values_of(winners(blocks, host).values(), name)
   }
 
+  claim every name: Text {
+    (result.get(name) else []) == values_in_effect(blocks, host, name)
+  }
+
   lines = winners(blocks, host).values()
+  prove every name: Text {
+    values_of(lines, name) == values_in_effect(blocks, host, name)
+  } by {
+    slots_keep_the_right_values(matching_lines(blocks, host), name)
+  }
+
   var settings = Map<Text, List<Value>>()
   for done, line in lines {
     invariant every name: Text {
@@ -92,6 +161,28 @@ pub fn effective(blocks: [Block], host: Host) -> Effective {
   }
 
   settings
+}
+
+proof fn slots_keep_the_right_values(lines: [Setting], name: Text) {
+  claim values_of(first_of_each_slot(lines), name) == kept_values(lines, name)
+
+  if lines.last() is some(last) {
+    earlier = lines[..lines.size - 1]
+    slots_keep_the_right_values(earlier, name)
+    had = values_of(earlier, name)
+    if keywords.setting_name(last.value.keyword) == name {
+      prove values_of(lines, name) == had + [last.value]
+      prove keywords.accumulates(name) == keywords.accumulates(last.value.keyword)
+      is_first = first_in(earlier, slot_of(last.value)) is none
+      if keywords.accumulates(name) {
+        prove is_first == not had.has(last.value)
+      } else {
+        prove is_first == had.is_empty()
+      }
+    } else {
+      prove values_of(lines, name) == had
+    }
+  }
 }
 
 // A setting that isn't set has no values.

@@ -24,6 +24,13 @@ pub fn revise(text: [u8], recommended: Recommendation, audience: Audience) -> Sp
       )
   }
 
+  // The same for the other hosts by the spec's rules, in case `effective` ever left something out.
+  claim if succeeds and result is some(revised) {
+    every other in audience.others {
+      has_same_settings(config.parse(text), config.parse(revised.text), other)
+    }
+  }
+
   claim if succeeds {
     (result is none)
       == audience.servers.all(server => has_all(config.parse(text), recommended.block, server))
@@ -54,6 +61,13 @@ pub fn revise(text: [u8], recommended: Recommendation, audience: Audience) -> Sp
   }
 
   proposal
+}
+
+// Whether each setting has the same values, in the same order.
+spec fn has_same_settings(before: [Block], after: [Block], host: Host) -> Bool {
+  every name: Text {
+    resolve.values_in_effect(after, host, name) == resolve.values_in_effect(before, host, name)
+  }
 }
 
 // Whether every value that the recommended block gives the host is in effect.
@@ -89,6 +103,10 @@ fn lowest_place(blocks: [Block], recommended: Block, servers: [Host]) -> Size {
 
 // Returns the first other host whose settings differ.
 fn check(before: [Block], after: [Block], recommended: Block, audience: Audience) -> Conflict? {
+  claim if result is none {
+    every other in audience.others { has_same_settings(before, after, other) }
+  }
+
   if not audience.servers.all(server => has_all(after, recommended, server)) {
     panic("the recommendation takes effect anywhere down to the lowest place")
   }
