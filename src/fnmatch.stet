@@ -7,4 +7,5 @@ pub port Fnmatch {
   // Returns, for each name, the positions of the patterns that match all of it. Case matters and a
   // backslash is an ordinary character, as in ssh.
   match_all(patterns: [CString], names: [CString]) readonly -> List<List<Size>>
+    guarded claim result.size == names.size
 }

@@ -5,13 +5,30 @@ import ./syntax { Word }
 
 // A name, and the patterns that fnmatch found to match it. It can only answer for the blocks that
 // it was looked up in.
-pub type Host { pub readonly name: Word, pub readonly matched: Set<Word> }
+pub type Host {
+  pub readonly name: Word,
+  pub readonly matched: Set<Word>,
+  pub readonly looked_up_in: ProofOnly<List<Block>>,
+}
 
 pub fn look_up(names: [Word], blocks: [Block]) -> List<Host> {
+  claim result.size == names.size
+  claim every index, host in result { host.name == names[index] and host.looked_up_in == blocks }
+
+  // fnmatch is asked about every pattern, and each host has just the matches that it reported.
+  claim any Fnmatch.match_all(asked_globs, asked_names) returned answers {
+    asked_names == names
+      and blocks.all(block => block.patterns.all(pattern => asked_globs.has(pattern.glob)))
+      and every index, host in result {
+        every at, glob in asked_globs { host.matched.has(glob) == answers[index].has(at) }
+      }
+  }
+
   globs = Set.of(patterns_of(blocks).map(pattern => pattern.glob)).keys()
   var found = List<Host>()
   for index, positions in Fnmatch.match_all(globs, names) {
-    found.push(Host { name: names[index], matched: Set.of(positions.map(at => globs[at])) })
+    matched = Set.of(positions.map(at => globs[at]))
+    found.push(Host { name: names[index], matched, looked_up_in: proof_only(blocks) })
   }
 
   found
@@ -48,8 +65,16 @@ const wildcards = ascii_set("*?[")
 
 pub fn has_wildcard(glob: [u8]) -> Bool { glob.find_in(wildcards) is not none }
 
-// Returns each host that a Host line names in full, even to exclude it, in the order of the file.
+// Whether a Host line gives this name in full, even to exclude it.
+pub spec fn is_listed(blocks: [Block], name: Word) -> Bool {
+  name.all(byte => byte is not '*' | '?' | '[')
+    and blocks.any(block => block.patterns.any(pattern => pattern.glob == name))
+}
+
+// Returns each listed name once, in the order of the file.
 pub fn listed_names(blocks: [Block]) -> List<Word> {
+  claim every name: Word { result.has(name) == is_listed(blocks, name) }
+
   globs = patterns_of(blocks).map(pattern => pattern.glob)
   Set.of(globs.filter(glob => not has_wildcard(glob))).keys()
 }
