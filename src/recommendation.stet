@@ -5,7 +5,28 @@ import ./keywords
 // `lines` has the comments too, but no line endings and no blank lines at either end.
 pub type Recommendation { pub readonly block: Block, pub readonly lines: List<List<u8>> }
 
+// Whether this is the one block that `text` has, with each of its lines that isn't blank, in order.
+pub spec fn Recommendation.is_read_from(self, text: [u8]) -> Bool {
+  config.parse(text) returns blocks
+    and blocks == [@block]
+    and not @block.is_preamble()
+    and has_lines_of(@lines, text.parts('\n'))
+}
+
+spec fn has_lines_of(lines: [List<u8>], pasted: [[u8]]) -> Bool {
+  lines.filter(line => not is_blank(line))
+    == pasted.filter(line => not is_blank(line)).map(line => without_cr(line))
+}
+
+spec fn is_blank(line: [u8]) -> Bool { line.all(byte => byte.is_space()) }
+
+spec fn without_cr(line: [u8]) -> [u8] {
+  if line.last() == '\r' { line[..line.size - 1] } else { line }
+}
+
 pub fn parse(text: [u8]) -> Recommendation {
+  claim if succeeds { result.is_read_from(text) }
+
   blocks = config.parse(text)
   block = blocks.first() else fail ParseError { line: 1, reason: "there's no Host block" }
   if block.is_preamble() {
@@ -77,13 +98,25 @@ fn is_yes_or_no(keyword: Str, word: [u8]) -> Bool {
 }
 
 fn trimmed_lines(text: [u8]) -> List<List<u8>> {
+  claim has_lines_of(result, text.parts('\n'))
+
   var lines = List<List<u8>>()
-  for line in text.split('\n') {
+  for done, line in text.split('\n').list() {
+    invariant has_lines_of(lines, text.parts('\n')[..done])
+
+    prove line.trim().is_empty() == is_blank(line)
+    prove is_blank(without_cr(line)) == is_blank(line)
     if lines.is_empty() and line.trim().is_empty() { continue }
     lines.push(line.strip_suffix("\r") else line)
   }
 
-  while lines.last() is some(last) and last.trim().is_empty() { _ = lines.pop() }
+  while lines.last() is some(last) and last.trim().is_empty() {
+    invariant has_lines_of(lines, text.parts('\n'))
+
+    prove is_blank(last)
+    _ = lines.pop()
+  }
+
   lines
 }
 

@@ -14,7 +14,7 @@ pub data Conflict { host: Word, changes: List<Change> }
 // Returns the revised file, or none if the server has the recommended settings already.
 pub fn revise(text: [u8], recommended: Recommendation, audience: Audience) -> Spliced? {
   claim if succeeds and result is some(revised) {
-    splice.only_adds_lines(text, revised)
+    splice.adds_just(text, revised, recommended.lines)
       and audience.servers.all(
         server => has_all(config.parse(revised.text), recommended.block, server)
       )

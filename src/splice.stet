@@ -18,11 +18,32 @@ pub spec fn only_adds_lines(before: [u8], spliced: Spliced) -> Bool {
       or (at == before.size and (added[0] == '\n' or added[..min(2, added.size)] == ['\r', '\n'])))
 }
 
+// Whether the new file is the old one with these lines added. The only other new lines are blank
+// ones around them, and perhaps a `Host *` line below.
+pub spec fn adds_just(before: [u8], spliced: Spliced, lines: [List<u8>]) -> Bool {
+  if spliced.at > before.size or spliced.text.size <= before.size { return false }
+  added = spliced.text[spliced.at..spliced.at + spliced.text.size - before.size]
+  only_adds_lines(before, spliced)
+    and (is_written_out(added, lines, ['\n']) or is_written_out(added, lines, ['\r', '\n']))
+}
+
+spec fn is_written_out(added: [u8], lines: [List<u8>], ending: [u8]) -> Bool {
+  block = lines.join(ending) + ending
+  is_padded(added, block, ending)
+    or is_padded(added, block + ending, ending)
+    or is_padded(added, block + ending + "Host *".bytes + ending, ending)
+}
+
+spec fn is_padded(added: [u8], block: [u8], ending: [u8]) -> Bool {
+  added == block or added == ending + block or added == ending + ending + block
+}
+
 spec fn starts_line(text: [u8], at: Int) -> Bool { at == 0 or text.get(at - 1) == '\n' }
 
 // Adds `lines` above the block `next` of `text`, or at the end if there's none.
 pub fn insert(text: [u8], lines: [List<u8>], next: Block?) -> Spliced {
   claim only_adds_lines(text, result)
+  claim adds_just(text, result, lines)
 
   at = if next is some(block) { start_with_comments(text, block.line) } else { text.size }
   ending = line_ending(text)
@@ -38,6 +59,7 @@ pub fn insert(text: [u8], lines: [List<u8>], next: Block?) -> Spliced {
   }
 
   added.extend(ending)
+  prove is_written_out(added, lines, ending)
   Spliced { text: text[..at] + added + text[at..], at }
 }
 
