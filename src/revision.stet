@@ -1,8 +1,9 @@
 // Finds a place for a recommended block. Each place that's proposed is checked by reading the
 // revised file afresh.
 import ./audience { Audience }
-import ./config { Block }
+import ./config { Block, Value }
 import ./hosts { Host }
+import ./keywords
 import ./recommendation { Recommendation }
 import ./resolve { Change }
 import ./splice { Spliced }
@@ -28,6 +29,12 @@ pub fn revise(text: [u8], recommended: Recommendation, audience: Audience) -> Sp
   claim if succeeds and result is some(revised) {
     every other in audience.others {
       has_same_settings(config.parse(text), config.parse(revised.text), other)
+    }
+  }
+
+  claim if succeeds and result is some(revised) {
+    every server in audience.servers {
+      gets_just(config.parse(text), config.parse(revised.text), recommended.block, server)
     }
   }
 
@@ -70,10 +77,30 @@ spec fn has_same_settings(before: [Block], after: [Block], host: Host) -> Bool {
   }
 }
 
+// Whether the host gets the recommended values, gains nothing else, and loses only the single
+// values that they replace. Its other keys and forwards keep their order.
+spec fn gets_just(before: [Block], after: [Block], recommended: Block, host: Host) -> Bool {
+  every name: Text {
+    is_merged(
+      name,
+      had: resolve.values_in_effect(before, host, name),
+      wanted: resolve.values_in_effect([recommended], host, name),
+      has: resolve.values_in_effect(after, host, name),
+    )
+  }
+}
+
+spec fn is_merged(name: Text, had: [Value], wanted: [Value], has: [Value]) -> Bool {
+  if wanted.is_empty() { return has == had }
+  if not keywords.accumulates(name) { return has == wanted }
+  wanted.all(value => has.has(value))
+    and has.filter(value => not wanted.has(value)) == had.filter(value => not wanted.has(value))
+}
+
 // Whether every value that the recommended block gives the host is in effect.
 fn has_all(blocks: [Block], recommended: Block, host: Host) -> Bool {
-  claim every slot: resolve.Slot {
-    if result and resolve.first_match([recommended], host, slot) is some(wanted) {
+  claim result == every slot: resolve.Slot {
+    if resolve.first_match([recommended], host, slot) is some(wanted) {
       resolve.first_match(blocks, host, slot)?.value == wanted.value
     }
   }
@@ -107,8 +134,14 @@ fn check(before: [Block], after: [Block], recommended: Block, audience: Audience
     every other in audience.others { has_same_settings(before, after, other) }
   }
 
+  claim every server in audience.servers { gets_just(before, after, recommended, server) }
+
   if not audience.servers.all(server => has_all(after, recommended, server)) {
     panic("the recommendation takes effect anywhere down to the lowest place")
+  }
+
+  if not audience.servers.all(server => keeps_the_rest(before, after, recommended, server)) {
+    panic("a new block changes only the settings that it has")
   }
 
   for other in audience.others {
@@ -120,4 +153,38 @@ fn check(before: [Block], after: [Block], recommended: Block, audience: Audience
   }
 
   none
+}
+
+fn keeps_the_rest(before: [Block], after: [Block], recommended: Block, host: Host) -> Bool {
+  claim if result { gets_just(before, after, recommended, host) }
+
+  had = resolve.effective(before, host)
+  wanted = resolve.effective([recommended], host)
+  has = resolve.effective(after, host)
+  names = had.keys() + wanted.keys() + has.keys()
+  is_right = names.all(
+    name => merges(name, had.get(name) else [], wanted.get(name) else [], has.get(name) else [])
+  )
+
+  prove every name: Text {
+    if is_right {
+      is_merged(name, had.get(name) else [], wanted.get(name) else [], has.get(name) else [])
+    }
+  } by {
+    cases names.has(name)
+  }
+
+  is_right
+}
+
+fn merges(name: Text, had: [Value], wanted: [Value], has: [Value]) -> Bool {
+  claim result == is_merged(name, had, wanted, has)
+
+  if not keywords.accumulates(name) {
+    return has == if wanted.is_empty() { had } else { wanted }
+  }
+
+  added = Set.of(wanted)
+  Set.of(has).has_all(added)
+    and has.filter(value => not added.has(value)) == had.filter(value => not added.has(value))
 }

@@ -65,3 +65,23 @@ test "another host's keys keep their order" {
     "Host t m*; IdentityFile b; Port 1",
   ) == "Host *; IdentityFile a; IdentityFile b; Host m; Port 1; Host t m*; IdentityFile b; Port 1"
 }
+
+// The server t has a user, a port and two keys, and is recommended another user and a third key.
+fn passes_check(revision: Str) -> Bool {
+  before = config.parse("User ann\nPort 1\nIdentityFile a\nIdentityFile b")
+  recommended = config.parse("Host t\nUser bob\nIdentityFile c")[0]
+  server = hosts.look_up(["t".bytes], [recommended])[0]
+  after = config.parse(revision.replace("; ", "\n").replace("Key", "IdentityFile"))
+  keeps_the_rest(before, after, recommended, server)
+}
+
+// No real revision should fail the check, so these are made up.
+test passes_check {
+  "User bob; Port 1; Key a; Key c; Key b"                  => true
+  "User bob; Key a; Key c; Key b"                          => false
+  "User bob; Port 1; Key a; Key c"                         => false
+  "User bob; Port 1; Key a; Key b"                         => false
+  "User bob; Port 1; Key b; Key c; Key a"                  => false
+  "User bob; Port 1; Key a; Key c; Key b; ProxyCommand nc" => false
+  "User ann; Port 1; Key a; Key c; Key b"                  => false
+}
