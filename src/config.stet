@@ -17,9 +17,69 @@ pub data ParseError { line: Int, reason: Text }
 
 pub fn Block.is_preamble(self) -> Bool { @patterns.is_empty() }
 
+// The number of each line that the blocks have, in their order.
+spec fn line_numbers(blocks: [Block]) -> [Int] { blocks.flat_map(block => numbers_in(block)) }
+
+spec fn numbers_in(block: Block) -> [Int] {
+  (if block.is_preamble() { [] } else { [block.line] })
+    + block.settings.map(setting => setting.line)
+}
+
+// The number of each line that isn't blank or a comment.
+spec fn directive_numbers(lines: [[u8]]) -> [Int] {
+  last = lines.last() else return []
+  is_directive = syntax.parse_line(last) returns some(_)
+  directive_numbers(lines[..lines.size - 1]) + if is_directive { [lines.size] } else { [] }
+}
+
+// Whether the block's Host line and each of its settings are what the lines with their numbers say.
+spec fn is_read_from(block: Block, lines: [[u8]]) -> Bool {
+  (block.is_preamble() or is_host_line(lines, block.line, block.patterns))
+    and block.settings.all(setting => is_setting_line(lines, setting))
+}
+
+spec fn is_host_line(lines: [[u8]], number: Int, patterns: [Pattern]) -> Bool {
+  1 <= number <= lines.size
+    and syntax.parse_line(lines[number - 1]) returns some(directive)
+    and directive.keyword.equals_no_case_ascii("Host")
+    and patterns.size == directive.words.size
+    and every at, pattern in patterns { is_written_as(pattern, directive.words[at]) }
+}
+
+spec fn is_written_as(pattern: Pattern, word: [u8]) -> Bool {
+  if word.first() == '!' {
+    pattern.is_negated and pattern.glob == word[1..]
+  } else {
+    not pattern.is_negated and pattern.glob == word
+  }
+}
+
+spec fn is_setting_line(lines: [[u8]], setting: Setting) -> Bool {
+  1 <= setting.line <= lines.size
+    and syntax.parse_line(lines[setting.line - 1]) returns some(directive)
+    and not directive.keyword.equals_no_case_ascii("Host")
+    and value_of(directive) returns _
+    and setting.value == value_of(directive)
+}
+
 pub fn parse(text: [u8]) -> List<Block> {
+  // No line is lost, repeated or moved to another block, and each keeps its number.
+  claim if succeeds { line_numbers(result) == directive_numbers(text.parts('\n')) }
+  claim if succeeds { result.all(block => is_read_from(block, text.parts('\n'))) }
+
+  // Only the first block can be without a Host line.
+  claim if succeeds {
+    every at in 1..result.size { not result[at].is_preamble() }
+  }
+
   var blocks = List<Block>(), line = 0
+  spec lines = text.parts('\n')
   for content in text.split('\n') {
+    invariant 0 <= line <= lines.size and _rest.remaining() == lines[line..]
+    invariant line_numbers(blocks) == directive_numbers(lines[..line])
+    invariant blocks.all(block => is_read_from(block, lines))
+    invariant every at in 1..blocks.size { not blocks[at].is_preamble() }
+
     line += 1
     parsed = syntax.parse_line(content) catch e { fail ParseError { line, reason: e.message } }
     directive = parsed else continue
@@ -33,14 +93,22 @@ pub fn parse(text: [u8]) -> List<Block> {
       fail ParseError { line, reason: "{feature} isn't supported" }
     }
 
-    if blocks.is_empty() { blocks.push(Block { patterns: [], line }) }
-    blocks[blocks.size - 1].settings.push(Setting { value, line })
+    add_to_last(edit blocks, Setting { value, line })
   }
 
   blocks
 }
 
+fn add_to_last(edit blocks: List<Block>, setting: Setting) {
+  claim line_numbers(blocks) == line_numbers(old blocks) + [setting.line]
+
+  if blocks.is_empty() { blocks.push(Block { patterns: [], line: setting.line }) }
+  blocks[blocks.size - 1].settings.push(setting)
+}
+
 fn parse_pattern(word: Word) -> Pattern {
+  claim is_written_as(result, word)
+
   Pattern { glob: word.strip_prefix("!") else word, is_negated: word.starts_with("!") }
 }
 

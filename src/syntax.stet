@@ -23,6 +23,9 @@ pub fn is_comment(line: [u8]) -> Bool { line[line.skip(0, whitespace)..].starts_
 
 // Returns none for a comment or a blank line.
 pub fn parse_line(line: [u8]) -> Directive? {
+  // A Host line with no pattern would pass for the top of the file, and apply to every host.
+  claim if succeeds and result is some(directive) { not directive.words.is_empty() }
+
   if is_comment(line) { return none }
   if line.has(0) { fail SyntaxError.zero_byte }
   content = line.trim_chars(trailing_space)
