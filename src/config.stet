@@ -18,7 +18,7 @@ pub data ParseError { line: Int, reason: Text }
 pub fn Block.is_preamble(self) -> Bool { @patterns.is_empty() }
 
 // The number of each line that the blocks have, in their order.
-spec fn line_numbers(blocks: [Block]) -> [Int] { blocks.flat_map(block => numbers_in(block)) }
+pub spec fn line_numbers(blocks: [Block]) -> [Int] { blocks.flat_map(block => numbers_in(block)) }
 
 spec fn numbers_in(block: Block) -> [Int] {
   (if block.is_preamble() { [] } else { [block.line] })
@@ -27,6 +27,8 @@ spec fn numbers_in(block: Block) -> [Int] {
 
 // The number of each line that isn't blank or a comment.
 spec fn directive_numbers(lines: [[u8]]) -> [Int] {
+  claim result.all(number => number <= lines.size) and result.all_distinct(number => number)
+
   last = lines.last() else return []
   is_directive = syntax.parse_line(last) returns some(_)
   directive_numbers(lines[..lines.size - 1]) + if is_directive { [lines.size] } else { [] }
@@ -66,6 +68,8 @@ pub fn parse(text: [u8]) -> List<Block> {
   // No line is lost, repeated or moved to another block, and each keeps its number.
   claim if succeeds { line_numbers(result) == directive_numbers(text.parts('\n')) }
   claim if succeeds { result.all(block => is_read_from(block, text.parts('\n'))) }
+
+  claim if succeeds { line_numbers(result).all_distinct(number => number) }
 
   // Only the first block can be without a Host line.
   claim if succeeds {

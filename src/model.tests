@@ -1,6 +1,7 @@
 // Compares the program with a slow model that's written from the spec, on generated files.
 import ./audience
 import ./config
+import ./explain
 import ./hosts
 import ./recommendation
 import ./resolve
@@ -42,12 +43,14 @@ fn Section.covers(self, name: Name) -> Bool {
   is_named and not (@except is some(excluded) and excluded.matches.has(name))
 }
 
-fn Section.written(self) -> Text {
+fn Section.heading(self) -> Text {
   var heading = "Host {@first.text}"
   if @except is some(glob) { heading.add(" !{glob.text}") }
   if @second is some(glob) { heading.add(" {glob.text}") }
-  "# About {@first.text}\n{heading}\n{written(@lines)}"
+  heading
 }
+
+fn Section.written(self) -> Text { "# About {@first.text}\n{@heading()}\n{written(@lines)}" }
 
 fn written(lines: [Line]) -> Text { lines.map(line => "\t{line.text} \n").join("") }
 
@@ -86,6 +89,57 @@ fn actual(text: [u8], name: Name) -> List<Line> {
 
 test "each host's settings agree with the model" (top: Lines, sections: Sections, name: Name) {
   expect actual(file_of(top, sections), name) == model(all_sections(top, sections), name)
+}
+
+data Numbered { line: Line, number: Int, heading: Text }
+
+fn numbered_lines(top: Lines, sections: [Section], name: Name) -> List<Numbered> {
+  var found = List<Numbered>(), number = 0
+  for index, section in all_sections(top, sections) {
+    heading = if index == 0 { "(top of file)" } else { section.heading() }
+    if index > 0 { number += 2 }
+    for line in section.lines {
+      number += 1
+      if section.covers(name) { found.push(Numbered { line, number, heading }) }
+    }
+  }
+
+  found
+}
+
+// Returns the row that explain should print for one of `lines`, with single spaces.
+fn model_row(row: Numbered, lines: [Numbered]) -> Text {
+  first = lines.filter(other => if row.line.adds {
+    other.line == row.line
+  } else {
+    other.line.setting == row.line.setting
+  })[0]
+
+  effect = if first == row {
+    if row.line.adds { "adds" } else { "wins" }
+  } else if first.line == row.line {
+    "repeats line {first.number}"
+  } else {
+    "overridden by line {first.number}"
+  }
+
+  row.line.text.replace(" ", " {row.number} {row.heading} {effect} ")
+}
+
+test "explain's whole report agrees with the model" (top: Lines, sections: Sections, name: Name) {
+  lines = numbered_lines(top, sections, name)
+  rows = lines
+    .sorted_by(row => lines.find_where(other => other.line.setting == row.line.setting) else 0)
+    .map(row => model_row(row, lines))
+  expected: List<Text> = if rows.is_empty() {
+    ["No line applies to {name.text}."]
+  } else {
+    ["Settings for {name.text}:", "SETTING LINE BLOCK EFFECT VALUE"] + rows
+  }
+
+  blocks = config.parse(file_of(top, sections))
+  report = explain.report(blocks, hosts.look_up([copy name.text.bytes], blocks)[0])
+  expect report.lines().map(line => line.words().list().join(" ")) == expected
 }
 
 // The server is tilde. `wide` is a second pattern, which may take in the other two.

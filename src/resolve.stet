@@ -26,7 +26,7 @@ pub proof fn which_lines_compete(a: Value, b: Value) {
   }
 }
 
-spec fn first_in(settings: [Setting], slot: Slot) -> Setting? {
+pub spec fn first_in(settings: [Setting], slot: Slot) -> Setting? {
   settings.first_where(setting => slot_of(setting.value) == slot)
 }
 
