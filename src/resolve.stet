@@ -144,6 +144,9 @@ pub fn effective(blocks: [Block], host: Host) -> Effective {
     (result.get(name) else []) == values_in_effect(blocks, host, name)
   }
 
+  // So two results differ only if some setting's values do.
+  claim every _, values in result { not values.is_empty() }
+
   lines = winners(blocks, host).values()
   prove every name: Text {
     values_of(lines, name) == values_in_effect(blocks, host, name)
@@ -189,6 +192,17 @@ proof fn slots_keep_the_right_values(lines: [Setting], name: Text) {
 pub data Change { name: Text, before: List<Value>, after: List<Value> }
 
 pub fn changes(before: Effective, after: Effective) -> List<Change> {
+  // Every setting that differs is reported, with its own values, and no other is.
+  claim every name: Text {
+    result.any(change => change.name == name)
+      == ((before.get(name) else []) != (after.get(name) else []))
+  }
+
+  claim every change in result {
+    change.before == (before.get(change.name) else [])
+      and change.after == (after.get(change.name) else [])
+  }
+
   Set.of(after.keys() + before.keys())
     .keys()
     .map(name => Change { name, before: before.get(name) else [], after: after.get(name) else [] })

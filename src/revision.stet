@@ -14,34 +14,7 @@ pub data Conflict { host: Word, changes: List<Change> }
 
 // Returns the revised file, or none if the server has the recommended settings already.
 pub fn revise(text: [u8], recommended: Recommendation, audience: Audience) -> Spliced? {
-  claim if succeeds and result is some(revised) {
-    splice.adds_just(text, revised, recommended.lines)
-      and audience.servers.all(
-        server => has_all(config.parse(revised.text), recommended.block, server)
-      )
-      and audience.others.all(
-        other => resolve.effective(config.parse(revised.text), other)
-          == resolve.effective(config.parse(text), other)
-      )
-  }
-
-  // The same for the other hosts by the spec's rules, in case `effective` ever left something out.
-  claim if succeeds and result is some(revised) {
-    every other in audience.others {
-      has_same_settings(config.parse(text), config.parse(revised.text), other)
-    }
-  }
-
-  claim if succeeds and result is some(revised) {
-    every server in audience.servers {
-      gets_just(config.parse(text), config.parse(revised.text), recommended.block, server)
-    }
-  }
-
-  claim if succeeds {
-    (result is none)
-      == audience.servers.all(server => has_all(config.parse(text), recommended.block, server))
-  }
+  claim if succeeds { is_right(result, text, recommended, audience) }
 
   blocks = config.parse(text)
   if audience.servers.all(server => has_all(blocks, recommended.block, server)) { return none }
@@ -68,6 +41,44 @@ pub fn revise(text: [u8], recommended: Recommendation, audience: Audience) -> Sp
   }
 
   proposal
+}
+
+// Whether the file is left alone just if the server has the recommended settings already, and
+// otherwise gains just the recommended lines, in a safe place.
+pub spec fn is_right(
+  outcome: Spliced?,
+  text: [u8],
+  recommended: Recommendation,
+  audience: Audience,
+) -> Bool {
+  config.parse(text) returns before
+    and (outcome is none) == all_have(before, recommended.block, audience.servers)
+    and if outcome is some(revised) {
+      splice.adds_just(text, revised, recommended.lines)
+        and config.parse(revised.text) returns after
+        and is_safe(before, after, recommended.block, audience)
+    } else {
+      true
+    }
+}
+
+spec fn is_safe(before: [Block], after: [Block], recommended: Block, audience: Audience) -> Bool {
+  all_have(after, recommended, audience.servers)
+    and audience.servers.all(server => gets_just(before, after, recommended, server))
+    and audience.others.all(other => has_same_settings(before, after, other))
+}
+
+spec fn all_have(blocks: [Block], recommended: Block, servers: [Host]) -> Bool {
+  servers.all(server => is_in_effect(blocks, recommended, server))
+}
+
+// Whether every value that the recommended block gives the host is in effect.
+spec fn is_in_effect(blocks: [Block], recommended: Block, host: Host) -> Bool {
+  every slot: resolve.Slot {
+    if resolve.first_match([recommended], host, slot) is some(wanted) {
+      resolve.first_match(blocks, host, slot)?.value == wanted.value
+    }
+  }
 }
 
 // Whether each setting has the same values, in the same order.
@@ -97,13 +108,8 @@ spec fn is_merged(name: Text, had: [Value], wanted: [Value], has: [Value]) -> Bo
     and has.filter(value => not wanted.has(value)) == had.filter(value => not wanted.has(value))
 }
 
-// Whether every value that the recommended block gives the host is in effect.
 fn has_all(blocks: [Block], recommended: Block, host: Host) -> Bool {
-  claim result == every slot: resolve.Slot {
-    if resolve.first_match([recommended], host, slot) is some(wanted) {
-      resolve.first_match(blocks, host, slot)?.value == wanted.value
-    }
-  }
+  claim result == is_in_effect(blocks, recommended, host)
 
   current = resolve.winners(blocks, host)
   resolve.winners([recommended], host)
@@ -130,11 +136,12 @@ fn lowest_place(blocks: [Block], recommended: Block, servers: [Host]) -> Size {
 
 // Returns the first other host whose settings differ.
 fn check(before: [Block], after: [Block], recommended: Block, audience: Audience) -> Conflict? {
-  claim if result is none {
-    every other in audience.others { has_same_settings(before, after, other) }
+  claim (result is none) == is_safe(before, after, recommended, audience)
+  claim if result is some(conflict) {
+    audience.others.any(
+      other => other.name == conflict.host and not has_same_settings(before, after, other)
+    )
   }
-
-  claim every server in audience.servers { gets_just(before, after, recommended, server) }
 
   if not audience.servers.all(server => has_all(after, recommended, server)) {
     panic("the recommendation takes effect anywhere down to the lowest place")
