@@ -38,6 +38,9 @@ const no_safe_place: u8 = 1
 const bad_input: u8 = 2
 const lost_output: u8 = 3
 
+// No file is ever written.
+claim never uses files except [files.read]
+
 fn main() -> u8 {
   command = cli.read<Command>("untangle") catch e { return cli.report(e) }
   run(command) catch failure {
@@ -49,6 +52,9 @@ fn main() -> u8 {
 }
 
 fn run(command: Command) {
+  // Nothing else, such as a warning, can end up in the revised file.
+  claim never uses Stdout except [print]
+
   match command {
     :explain(file, names) => run_explain(read_input(file.text(), file.path()), as_words(names))
     :insert(file, pasted, names) => {
@@ -76,6 +82,29 @@ fn run_explain(file: Input, asked: [Word]) {
 }
 
 fn run_insert(file: Input, pasted: Input, names: Names) {
+  // The only file that's printed is a right revision of the member's own, by the block that was
+  // pasted, and checked for every host that either file or the command line names.
+  claim before print(output) {
+    any recommendation.parse(_) returned recommended {
+      any audience.gather(_, _, _, _) returned everyone {
+        any revision.revise(_, _, _) returned outcome {
+          recommended.is_read_from(pasted.text)
+            and everyone.is_complete(
+              config.parse(file.text),
+              recommended.block,
+              as_words(names.server),
+              as_words(names.keep),
+            )
+            and revision.is_right(outcome, file.text, recommended, everyone)
+            and output == (outcome?.text else file.text)
+        }
+      }
+    }
+  }
+
+  claim print.calls.size <= 1
+  claim if succeeds { print returned _ }
+
   blocks = config.parse(file.text) catch e { fail mistake_in(file, e) }
   recommended = recommendation.parse(pasted.text) catch e { fail mistake_in(pasted, e) }
   warn_of_brackets(file, blocks)
@@ -121,6 +150,8 @@ fn describe(problem: AudienceError) -> Text {
 }
 
 fn as_words(names: [HostName]) -> List<Word> {
+  claim result.size == names.size and every at, name in names { result[at] == name.bytes }
+
   var words = List<Word>()
   for name in names { words.push(name.bytes) }
   words
@@ -150,6 +181,8 @@ fn warn_of_brackets(file: Input, blocks: [Block]) {
 }
 
 fn print(output: [u8]) {
+  claim if succeeds { io.printed() == output }
+
   io.with_stdout(add => add(output)) catch e {
     fail Failure { exit_code: lost_output, message: "the output is incomplete: {e.text()}" }
   }
