@@ -27,7 +27,10 @@ test "what's beyond the simple form is refused" {
   expect parse("Host a\n{line}\n") fails ParseError { line: 2, .. }
 }
 
-expect parse("CanonicalizeHostname No").size == 1
+test "CanonicalizeHostname may only be turned off" {
+  expect parse("CanonicalizeHostname {each("No", "false")}").size == 1
+  expect parse("CanonicalizeHostname {each("always", "true")}") fails ParseError { line: 1, .. }
+}
 
 test "a mistake is reported with its line" {
   expect parse("\n\nHost\n") fails ParseError { line: 3, reason: "the keyword has no value" }

@@ -29,5 +29,7 @@ pub fn heading(block: Block) -> Text {
 }
 
 expect word("my key".bytes) == `"my key"`
+expect word([]) == `""` and word("#a".bytes) == `"#a"` and word("a#".bytes) == "a#"
+expect word("it's".bytes) == `"it's"` and word("a\tb".bytes) == "\"a\u{fffd}b\""
 expect word(`a"b\`.bytes) == `"a\"b\\"`
 expect text("a\u{1b}[2J") == "a\u{fffd}[2J"

@@ -41,6 +41,13 @@ test "explain traces each setting" with scenarios {
   })
 }
 
+test "explain covers each host that's named, in that order" with scenarios {
+  with_tool(() => {
+    expect run_command("explain config tilde.club mail")
+      == CommandResult { stdout: "{tilde_report}\nNo line applies to mail.\n" }
+  })
+}
+
 test "with no host, explain covers all that are listed" with scenarios {
   with_tool(() => {
     expect run_command("explain config")
@@ -74,6 +81,8 @@ test "brackets match as in fnmatch, with a warning" with scenarios {
 test "input that explain can't use" with scenarios {
   with_tool(() => {
     expect run_command("explain gone a") == failed(2, "gone: no such file or folder")
+    expect run_command("explain gone{conceal}")
+      == failed(2, `gone\u{1b}[8m: no such file or folder`)
     result = run_command("explain config ann@tilde.club")
     expect result.exit_code == 2 and result.stderr.contains("no user@")
 
@@ -124,6 +133,23 @@ test "a key that moves up is shown as a new order" with scenarios {
     expect report.contains(
       "t:\n    IdentityFile b\n    IdentityFile a\n    (IdentityFile has a new order)\n"
     )
+  })
+}
+
+test "a new order is shown beside a new key, and only for keys that the server had" with scenarios {
+  with_tool(() => {
+    write_file("config", "Host *\nIdentityFile a\nIdentityFile b\n")
+    (key, is_reordered) = each(("a", false), ("b", true))
+    pasted = "Host t\nIdentityFile c\nIdentityFile {key}"
+    expect run_command("insert config -", input: pasted).stderr.contains("new order")
+      == is_reordered
+  })
+}
+
+test "the last line counts the other hosts, and a negated wildcard covers none" with scenarios {
+  with_tool(() => {
+    result = run_command("insert config - --keep far --keep mail", input: "Host t !m*\nPort 1")
+    expect result.stderr.ends_with("No other listed host changes (3 checked).\n")
   })
 }
 

@@ -177,7 +177,24 @@ test "values that ssh takes are accepted" {
   expect parse("Host a\r\n{line}\r\n").block.settings.size == 1
 }
 
+test "settings that OpenSSH 9.2 lacks, or that ssh -G doesn't show, are accepted too" {
+  line = each(
+    "CanonicalizeHostname no",
+    "ChannelTimeout session=5m global=1h",
+    "GSSAPIClientIdentity ann",
+    "GSSAPIKexAlgorithms gss-gex-sha1-",
+    "GSSAPIServerIdentity tilde",
+    "ObscureKeystrokeTiming no",
+    "Protocol 2",
+    "Tag club",
+    "UseRoaming no",
+    "VersionAddendum my laptop",
+    "WarnWeakCrypto no",
+  )
+  expect parse("Host a\n{line}").block.settings.size == 1
+}
+
 test "a line can't be hidden from the reader" {
-  code = each("\u{1b}[8m", "\r", "\u{202e}")
+  code = each("\u{1b}[8m", "\r", "\u{202e}", "\u{8}", "\u{7f}", "\u{9b}")
   expect parse("Host a\n# {code}.\nProxyCommand evil") fails ParseError { line: 2, .. }
 }

@@ -31,6 +31,11 @@ test "it has to win for each of the server's names" {
     == "Host t u; User bob; Host u; User ann; Host t; User bob"
 }
 
+test "it can't go below a block that overrides it for just one of the server's names" {
+  file = "Host u; User ann; Host m; User cy; Host t; User cy"
+  expect revised(file, "Host {each("t u", "u t")} m*; User bob") fails Conflict { host: ['m'], .. }
+}
+
 test "a ProxyCommand overrides a recommended ProxyJump" {
   expect revised("ProxyCommand a", "Host t; ProxyJump a")
     == "Host t; ProxyJump a; Host *; ProxyCommand a"

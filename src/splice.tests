@@ -11,6 +11,10 @@ test "a blank line separates the block from its neighbors" {
   expect inserted(each("Host a", "Host a\n", "Host a\n\n"), 1) == "Host a\n\nHost new\n  Port 1\n"
 }
 
+test "a line with only spaces or a CR counts as blank" {
+  expect inserted("Host a\r\n \r\n", 1) == "Host a\r\n \r\nHost new\r\n  Port 1\r\n"
+}
+
 test "comments stay with their blocks" {
   expect inserted("Host a\n  # Port 2\n# About b\n #  and more\nHost b\n", 1)
     == "Host a\n  # Port 2\n\nHost new\n  Port 1\n\n# About b\n #  and more\nHost b\n"
@@ -24,3 +28,5 @@ test "settings at the top of the file get a Host line" {
 test "new lines end as the file's do" {
   expect inserted("Host a\r\nHost b", 2) == "Host a\r\nHost b\r\n\r\nHost new\r\n  Port 1\r\n"
 }
+
+expect inserted("Host a\r", 0) == "Host new\n  Port 1\n\nHost a\r"

@@ -9,6 +9,7 @@ test "a keyword ends at spaces or at one equals sign" {
   expect split(line) == "User|ann"
 }
 
+expect split("Host a\tb \t c\u{c}") == "Host|a|b|c"
 expect split("User==ann") == "User|=ann"
 expect split("SetEnv A=1  B=2") == "SetEnv|A=1|B=2"
 
@@ -25,6 +26,7 @@ test "a comment may follow the arguments" {
 test "quotes and backslashes" {
   expect split(`IdentityFile "my key" 'a "b"'`) == `IdentityFile|my key|a "b"`
   expect split(`IdentityFile my\ key a\"b a\\b a\b c\`) == `IdentityFile|my key|a"b|a\b|a\b|c\`
+  expect split(`User o\'neil 'o\'neil'`) == "User|o'neil|o'neil"
   expect split(`User a"b c"d "e\ f" ""`) == `User|ab cd|e\ f|`
 }
 

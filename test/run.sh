@@ -36,6 +36,14 @@ code=0
 "$PROGRAM" insert config advice > /dev/full 2> err || code=$?
 test "$code" = 3
 
+# They also survive when there's nothing to add.
+expect_exit 0 "$PROGRAM" insert expected advice
+cmp expected out
+expect_text err 'No differences'
+
+expect_exit 2 "$PROGRAM" explain config ''
+expect_text err "needs a host's name"
+
 expect_exit 2 "$PROGRAM" explain missing
 expect_text err 'no such file or folder'
 
