@@ -118,10 +118,6 @@ proof fn effect_is_right(lines: [Setting], at: Int) {
   require 0 <= at < lines.size and lines.all_distinct(setting => setting.line)
   claim resolve.first_in(lines, resolve.slot_of(lines[at].value)) is some(winner)
     and effect(lines[at], winner) == effect_below(lines[..at], lines[at])
-
-  prove every other in lines {
-    is_rival(other, lines[at]) == (resolve.slot_of(other.value) == resolve.slot_of(lines[at].value))
-  }
 }
 
 proof fn matching_lines_are_distinct(blocks: [Block], host: Host) {
@@ -133,7 +129,6 @@ proof fn matching_lines_are_distinct(blocks: [Block], host: Host) {
 
   if blocks.last() is some(last) {
     earlier = blocks[..blocks.size - 1]
-    prove config.line_numbers(blocks) == config.line_numbers(earlier) + config.line_numbers([last])
     matching_lines_are_distinct(earlier, host)
   }
 }

@@ -104,18 +104,12 @@ fn trimmed_lines(text: [u8]) -> List<List<u8>> {
   for done, line in text.split('\n').list() {
     invariant has_lines_of(lines, text.parts('\n')[..done])
 
-    prove line.trim().is_empty() == is_blank(line)
     prove is_blank(without_cr(line)) == is_blank(line)
     if lines.is_empty() and line.trim().is_empty() { continue }
     lines.push(line.strip_suffix("\r") else line)
   }
 
-  while lines.last() is some(last) and last.trim().is_empty() {
-    invariant has_lines_of(lines, text.parts('\n'))
-
-    prove is_blank(last)
-    _ = lines.pop()
-  }
+  while lines.last() is some(last) and last.trim().is_empty() { _ = lines.pop() }
 
   lines
 }

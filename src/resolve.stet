@@ -85,6 +85,8 @@ pub fn winners(blocks: [Block], host: Host) -> Map<Slot, Setting> {
   for done, block in blocks {
     // The rule holds of the blocks so far, and a later block only fills slots that are still free.
     invariant every slot: Slot { found.get(slot) == first_match(blocks[..done], host, slot) }
+
+    // A new winner goes last, so they stay in the order of the file.
     invariant has_winners_of(found, matching_lines(blocks[..done], host))
 
     spec earlier = matching_lines(blocks[..done], host)
