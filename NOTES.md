@@ -10,9 +10,10 @@
 1. For a single-valued setting, the first block that matches my host and sets it wins.
 2. A setting that accumulates gets the value of every matching block, in the file's order.
 3. A block never applies to a host that one of its `!` patterns matches.
-4. After a revision, the server really gets every recommended setting.
+4. After a revision, the server really gets every recommended setting, and keeps each setting that the recommendation doesn't replace.
 5. A revision leaves the settings of every other listed host exactly as they were.
 6. My comments and all my other lines survive byte for byte, and my file is never written to.
+7. A revision adds only the lines that I pasted, blank lines, and a `Host *` line if the settings at the top need one.
 
 ## Other rules
 - Patterns are case-sensitive, a `?` is one byte, and a backslash in a pattern is an ordinary character. A line with only `!` patterns matches nobody.

@@ -74,18 +74,38 @@ Other values, such as the names of ciphers, aren't checked. It's also refused fo
 `StreamLocalBindMask` or `SyslogFacility`, which OpenSSH 9.2 applies to every host.
 
 ## How sure it is
-**Proved,** for the blocks as they were read and the matches that fnmatch reported:
-- A single-valued setting comes from the first matching block that has it. A setting that
-  accumulates gets each different value of every matching block.
+**Proved,** given how each line splits into words, the lists of keywords, and what fnmatch reports:
+- Every line that isn't blank or a comment is read once, into the block that it's in, with its own
+  number.
 - A block applies to a host just when one of its patterns matches and none of its `!` patterns does.
   The lines above the first Host line apply to all.
-- A revision is every byte of the old file, in order, with whole lines added in one place. A last
-  line with no ending may be given one.
+- A single-valued setting comes from the first matching block that has it. A setting that
+  accumulates gets each different value of every matching block, in the file's order. No value comes
+  from a block that doesn't apply.
+- `explain` traces every line that applies, and is right about whether it wins, adds, repeats or is
+  overridden, and by which line. Turning that into the printed table is only tested.
+- `insert` checks every host that either file names in full, and every `--keep` and `--server`. Each
+  is matched against every pattern of both files, and only the server's names may change.
+- A revision is every byte of the old file, in order, with the pasted lines added in one place. The
+  only other additions are line endings, blank lines and perhaps a `Host *` line.
+- What `insert` writes to standard output is that revision, once, or your file unchanged just when
+  the server has every recommended value already. The program writes no file.
 
-**Checked on every run,** by reading the revised file afresh, with a proof that the check can't be
-skipped: the server gets every recommended value, and each other host that was gathered from the
-file and `--keep` has exactly the settings that it had.
+**Checked on every run,** by reading the revised file afresh, with a proof that the check is right
+and that no revision is printed without it:
+- The server gets every recommended value and gains nothing else. It loses only the single values
+  that those replace, and its other keys and forwards keep their order.
+- Every other listed host has exactly the settings that it had, in the same order.
 
-**Only tested:** reading lines, the lists of keywords, the call to fnmatch, gathering the listed
-hosts, the order of accumulated values, that a safe place is found whenever there is one, and all
-printing. The tests compare the program with a plain model and with `ssh -G`, on generated files.
+**Only tested:**
+- Splitting a line into words, and the lists of keywords: which accumulate, which are commands, and
+  which are older names. A mistake there would be shared by the proofs and the check.
+- The C code that calls fnmatch, and reading the files and the command line.
+- That good input is accepted and bad input refused, where the block goes, and that a safe place is
+  found whenever there is one. The proofs would allow a program that refused everything.
+- The wording of reports, differences and warnings, and that they pass on no control characters.
+
+The tests compare the program with a plain model and with `ssh -G` on generated files, and ask
+`ssh -G` about each keyword that it shows. Those that need ssh are skipped if it isn't installed.
+The proofs are about the spec's rules, and OpenSSH 9.2 departs from them for five rare settings,
+which NOTES.md lists.
