@@ -150,6 +150,19 @@ test "so is a word too many or too few, or true for Compression" {
   expect parse("Host a\n{line}") fails ParseError { line: 2, .. }
 }
 
+test "so is a placeholder, a slip or a remark in any other value" {
+  line = each(
+    "ServerAliveInterval <seconds>",
+    "StrictHostKeyChecking yse",
+    "LocalForward 8080 localhost",
+    "SetEnv TERM=xterm (optional)",
+    "SendEnv LANG=C",
+    "ProxyJump gate:PORT",
+    `ProxyJump "gate:22"`,
+  )
+  expect parse("Host a\n{line}") fails ParseError { line: 2, .. }
+}
+
 test "a setting that ssh wouldn't keep to the server is refused" {
   line = each("StreamLocalBindMask 0111", "SyslogFacility AUTH")
   expect parse("Host a\n{line}") fails ParseError { line: 2, .. }
