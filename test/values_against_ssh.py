@@ -1,0 +1,125 @@
+#!/usr/bin/env python3
+"""Recommends good, damaged and misplaced values for every keyword. Whatever insert accepts, ssh
+has to read, since one line that it can't read stops it for every host."""
+import os
+import random
+import re
+import shutil
+import subprocess
+import sys
+import tempfile
+from concurrent.futures import ThreadPoolExecutor
+from pathlib import Path
+
+if not shutil.which("ssh"):
+    with open(os.environ["SKIP_FILE"], "w") as skip:
+        skip.write("ssh isn't installed")
+    sys.exit(0)
+
+# The names come from the source, so that a new keyword is tried without being added here.
+SOURCE = (Path(__file__).parent.parent / "src/keywords.stet").read_text()
+KEYWORDS = re.search(r'current_names = """(.*?)"""', SOURCE, re.S).group(1).split()
+
+# Whether ssh reads these depends on its version.
+BY_VERSION = """
+    CASignatureAlgorithms ChannelTimeout Ciphers GSSAPIKexAlgorithms HostbasedAcceptedAlgorithms
+    HostKeyAlgorithms KexAlgorithms MACs ObscureKeystrokeTiming PubkeyAcceptedAlgorithms Tag
+    VersionAddendum WarnWeakCrypto""".split()
+
+# Values that ssh_config(5) allows, with a bar between them.
+GOOD = {
+    "AddKeysToAgent": "yes|No|true|false|ask|confirm|1h|confirm 1h30m",
+    "AddressFamily": "any|inet|INET6",
+    "CanonicalDomains": "none|example.org a-b_c.example.",
+    "CanonicalizeHostname": "no|False",
+    "CanonicalizeMaxDots ConnectionAttempts NumberOfPasswordPrompts": "3",
+    "CanonicalizePermittedCNAMEs": "none|*|*.a.org:*.b.org,*.c.org a:b",
+    "Compression": "yes|NO",
+    "ConnectTimeout ForwardX11Timeout": "0|20m",
+    "ControlMaster": "yes|no|true|false|ask|auto|autoask",
+    "ControlPersist": "yes|no|true|false|0|10m",
+    "DynamicForward": "1080|*:1080|:1080|[::1]:65535|/tmp/socks",
+    "EscapeChar": "none|~|^]|^a",
+    "FingerprintHash": "md5|sha1|SHA256|sha384|sha512",
+    "ForwardAgent IdentityAgent": "yes|none|~/agent|$MY_SOCKET2",
+    "GlobalKnownHostsFile LogVerbose UserKnownHostsFile": "none|a b",
+    "IdentitiesOnly": "yes|no|True|false",
+    "IPQoS": "af11 af12|af13 af21|af22 af23|af31 af32|af33 af41|af42 af43|cs0 cs1|cs2 cs3|cs4 cs5"
+    "|cs6 cs7|ef le|lowdelay throughput|reliability|none|0 255|0x10",
+    "LocalForward": "8080 localhost:80|*:1 [::1]:65535|[::1]:1 /run/a|/tmp/a a:1|/tmp/a /run/b",
+    "LogLevel": "QUIET|FATAL|ERROR|info|VERBOSE|DEBUG|DEBUG1|DEBUG2|DEBUG3",
+    "PermitRemoteOpen": "any|none|a:1 [::1]:* *:80",
+    "Port": "22|65535",
+    "ProxyJump": "none|gate|ann@gate:2222,[::1]:22|ssh://ann@gate.org:22|gate # it's ours",
+    "PubkeyAuthentication": "yes|no|true|false|unbound|host-bound",
+    "RekeyLimit": "default|default none|0|16|500M|1.5g 1h|64K 30",
+    "RemoteForward": "1080|0|a:0 localhost:80|9000 /run/a|/tmp/a [::1]:80|/tmp/a",
+    "RequestTTY": "yes|no|true|false|force|auto",
+    "RequiredRSASize ServerAliveCountMax": "2048|2147483647",
+    "SendEnv": "LANG LC_*",
+    "ServerAliveInterval": "60|1w2d3h4m5s|1H30|2147483647|3550w",
+    "SessionType": "none|subsystem|default",
+    "SetEnv": "A=1 B= 'C=a b'",
+    "StrictHostKeyChecking": "yes|no|true|false|ask|off|accept-new",
+    "Tunnel": "yes|no|true|false|ethernet|point-to-point",
+    "TunnelDevice": "any|0|1:any|any:2",
+    "UpdateHostKeys VerifyHostKeyDNS": "yes|no|true|false|ask",
+}
+GOOD_LINES = [
+    f"{keyword} {value}"
+    for keywords, values in GOOD.items() for keyword in keywords.split() for value in values.split("|")
+]
+
+# What a value may be mistaken for, and what's just past a limit.
+ANYWHERE = ["a", "<value>", "1", "yes", "none a", "a:1", "$A-", "1 (optional)"]
+PAST_LIMITS = [
+    "ServerAliveCountMax 2147483648", "ServerAliveInterval 2147483648", "ServerAliveInterval 3551w",
+    "ServerAliveInterval 3550w1w", "ControlPersist Yes", "DynamicForward 0", "DynamicForward 65536",
+    "LocalForward 0 a:1", "LocalForward 1 a:0", "RemoteForward 1 a:0", "RekeyLimit 15", "IPQoS 256",
+    "RekeyLimit 9999999999G", "RekeyLimit DEFAULT", "TunnelDevice 2147483647", "EscapeChar ^1",
+    f"LocalForward 1 /{'a' * 107}", f"LocalForward 1 {'a' * 260}:1", "PermitRemoteOpen any a:1",
+    "ProxyJump ssh://gate/path", "ProxyJump ssh://a%@gate", "ProxyJump ssh://[::1]",
+    "ProxyJump gate/22x", "PermitRemoteOpen a/b:1", "CanonicalDomains a..b",
+]
+
+
+def damaged(line):
+    keyword, value = line.split(" ", 1)
+    at = random.randrange(len(value))
+    extra = random.choice(" :,./@[]=-*$%#\\0x")
+    return f"{keyword} " + random.choice([
+        value[:at] + value[at + 1:],
+        value[:at] + extra + value[at:],
+        value[:at] + extra + value[at + 1:],
+        value + extra,
+        value.swapcase(),
+        f'"{value}"',
+        f"{value} {value}",
+    ])
+
+
+def try_line(line):
+    """Returns how insert ended, and whether ssh can still reach another host with the line added."""
+    with tempfile.NamedTemporaryFile("w", dir=".") as file:
+        file.write(f"Host tilde\n  {line}\n")
+        file.flush()
+        result = subprocess.run(
+            [os.environ["PROGRAM"], "insert", os.devnull, file.name], capture_output=True, text=True
+        )
+        assert result.returncode in (0, 2), result
+        ssh = ["ssh", "-G", "-F", file.name, "127.0.0.1"]
+        return result, result.returncode != 0 or subprocess.run(ssh, capture_output=True).returncode == 0
+
+
+random.seed(int(os.environ.get("SEED", 1)))
+lines = GOOD_LINES + PAST_LIMITS + [damaged(line) for line in GOOD_LINES * 6]
+lines += [f"{keyword} {value}" for keyword in KEYWORDS for value in ANYWHERE]
+lines = [line for line in dict.fromkeys(lines) if line.split()[0] not in BY_VERSION]
+with ThreadPoolExecutor(2) as pool:
+    outcomes = dict(zip(lines, pool.map(try_line, lines)))
+
+refused = [line for line in GOOD_LINES if outcomes[line][0].returncode != 0]
+assert not refused, refused
+
+fatal = [line for line, (_, ssh_works) in outcomes.items() if not ssh_works]
+assert not fatal, f"{len(fatal)} accepted lines stop ssh for every host: {fatal[:20]}"
