@@ -19,6 +19,7 @@
 - Patterns are case-sensitive, a `?` is one byte, and a backslash in a pattern is an ordinary character. A line with only `!` patterns matches nobody.
 - Keywords ignore case, and an older name such as `KeepAlive` sets the same thing as its current one. An unknown keyword in the member's file counts as single-valued.
 - Values are compared as text once their quotes are off, so `yes` and `true` differ. A command is the whole rest of its line.
+- A recommended value has to be in one of the usual forms, so a few that ssh takes are refused, such as a port given by a service's name or a variable. Values in the member's own file aren't checked.
 - A repeat of an accumulated value adds nothing. For another host, a new order of its keys is a change.
 - A comment that starts at the margin just above a Host line stays with that line. New lines end as the file's first line does, and a last line with no ending gets one if the block goes after it.
 - If the server has every recommended value already, the file is printed unchanged, even if the block's wildcards would cover more hosts.

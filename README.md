@@ -69,9 +69,9 @@ It reads Host lines, settings (`Key value` or `Key=value`, with quotes) and comm
 Patterns are matched by glibc's fnmatch, so `[0-9]` works here but not in OpenSSH, and gets a warning.
 
 A recommendation is one Host block. As one bad line stops ssh for every host, it's refused for an
-unknown keyword, a stray or missing word, a bad `Port`, a bad yes or no, or a control character.
-Other values, such as the names of ciphers, aren't checked. It's also refused for
-`StreamLocalBindMask` or `SyslogFacility`, which OpenSSH 9.2 applies to every host.
+unknown keyword, a value that ssh can't read, or a control character. The names of algorithms aren't
+checked. It's also refused for `StreamLocalBindMask` or `SyslogFacility`, which OpenSSH 9.2 applies
+to every host.
 
 ## How sure it is
 **Proved,** given how each line splits into words, the lists of keywords, and what fnmatch reports:

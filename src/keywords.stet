@@ -69,35 +69,10 @@ pub fn is_command(keyword: Str) -> Bool {
   keyword is "ProxyCommand" | "LocalCommand" | "RemoteCommand" | "KnownHostsCommand"
 }
 
-const with_several_words = """
-  AddKeysToAgent CanonicalDomains CanonicalizePermittedCNAMEs ChannelTimeout GlobalKnownHostsFile
-  IPQoS LocalForward LogVerbose PermitRemoteOpen RekeyLimit RemoteForward SendEnv SetEnv
-  UserKnownHostsFile VersionAddendum
-  """
-
-pub fn takes_several_words(keyword: Str) -> Bool { with_several_words.words().has(keyword) }
-
-// Of those, the ones that don't take a list.
-pub fn takes_at_most_two_words(keyword: Str) -> Bool {
-  keyword is "AddKeysToAgent" | "IPQoS" | "LocalForward" | "RekeyLimit" | "RemoteForward"
-}
-
 // Whether OpenSSH 9.2 takes the value even from a block that doesn't match.
 pub fn reaches_every_host(keyword: Str) -> Bool {
   keyword is "StreamLocalBindMask" | "SyslogFacility"
 }
-
-const flags = """
-  BatchMode CanonicalizeFallbackLocal CheckHostIP ClearAllForwardings Compression
-  EnableEscapeCommandline EnableSSHKeysign ExitOnForwardFailure ForkAfterAuthentication ForwardX11
-  ForwardX11Trusted GatewayPorts GSSAPIAuthentication GSSAPIDelegateCredentials GSSAPIKeyExchange
-  GSSAPIRenewalForcesRekey GSSAPITrustDns HashKnownHosts HostbasedAuthentication IdentitiesOnly
-  KbdInteractiveAuthentication NoHostAuthenticationForLocalhost PasswordAuthentication
-  PermitLocalCommand ProxyUseFdpass StdinNull StreamLocalBindUnlink TCPKeepAlive VisualHostKey
-  """
-
-// Whether the only values are yes and no.
-pub fn is_flag(keyword: Str) -> Bool { flags.words().has(keyword) }
 
 // Returns the name of the setting that a keyword sets. ssh takes only the first ProxyJump or
 // ProxyCommand, so those two set the same one.
@@ -110,4 +85,3 @@ expect canonical("PubkeyAcceptedKeyTypes") == "PubkeyAcceptedAlgorithms"
 expect canonical("UseKeychain") == "usekeychain"
 expect is_known("User") and not is_known("usekeychain")
 expect accumulates("SendEnv") and not accumulates("SetEnv")
-expect with_several_words.words().all(is_known) and flags.words().all(is_known)

@@ -1,6 +1,7 @@
 // Reads the block that a server recommends, which is usually pasted from a web page.
 import ./config { Block, ParseError, Value }
 import ./keywords
+import ./values
 
 // `lines` has the comments too, but no line endings and no blank lines at either end.
 pub type Recommendation { pub readonly block: Block, pub readonly lines: List<List<u8>> }
@@ -46,8 +47,11 @@ pub fn parse(text: [u8]) -> Recommendation {
     fail ParseError { line: block.line, reason: "a pattern is empty" }
   }
 
+  pasted = text.split('\n').list()
   for setting in block.settings {
-    if mistake(setting.value) is some(reason) { fail ParseError { line: setting.line, reason } }
+    if mistake(setting.value, pasted[setting.line - 1]) is some(reason) {
+      fail ParseError { line: setting.line, reason }
+    }
   }
 
   // A terminal's escape codes could hide a line, such as a ProxyCommand, from whoever reviews it.
@@ -61,41 +65,21 @@ pub fn parse(text: [u8]) -> Recommendation {
 }
 
 // Finds what pasting tends to leave behind, such as prose or a placeholder that wasn't filled in.
-fn mistake(value: Value) -> Text? {
+fn mistake(value: Value, line: [u8]) -> Text? {
   keyword = value.keyword
   if not keywords.is_known(keyword) { return "\"{keyword}\" isn't a known keyword" }
   if value.words.any(word => word.is_empty()) { return "{keyword} has an empty value" }
   if keywords.reaches_every_host(keyword) { return "ssh would apply {keyword} to every host" }
-  if keywords.takes_several_words(keyword) { return wrong_word_count(value) }
 
-  [word] = value.words else return "{keyword} takes just one word"
-  if keywords.is_flag(keyword) and not is_yes_or_no(keyword, word) {
-    return "{keyword} takes yes or no"
+  // ssh reads this value from the line as it's written.
+  if keyword == "ProxyJump" and line.cut('#').0.find_in(quotes) is not none {
+    return "ProxyJump can't have quotes"
   }
 
-  if keyword == "Port" and not (word.to_int() is some(port) and 1 <= port <= 65535) {
-    return "Port takes a number from 1 to 65535"
-  }
-
-  none
+  values.mistake(value)
 }
 
-fn wrong_word_count(value: Value) -> Text? {
-  match (value.keyword[..], value.words) {
-    ("LocalForward", [_]) => "LocalForward needs a target"
-    ("AddKeysToAgent", [first, _]) if not first.equals_no_case_ascii("confirm") =>
-      "AddKeysToAgent takes a second word only after confirm"
-    (keyword, [_, _, _, ..]) if keywords.takes_at_most_two_words(keyword) =>
-      "{keyword} takes at most two words"
-    else => none
-  }
-}
-
-// ssh also takes true and false, for every flag but Compression.
-fn is_yes_or_no(keyword: Str, word: [u8]) -> Bool {
-  answer = word.lower_ascii().utf8_lossy()
-  answer is "yes" | "no" or (answer is "true" | "false" and keyword != "Compression")
-}
+const quotes = ascii_set(`"'`)
 
 fn trimmed_lines(text: [u8]) -> List<List<u8>> {
   claim has_lines_of(result, text.parts('\n'))

@@ -1,0 +1,70 @@
+// Recognizes the hosts, ports and sockets that forwards and jumps are written with.
+
+// ssh cuts a longer forward short before it reads it.
+const max_forward_bytes = 255
+
+// A socket's path has to fit in a sockaddr_un, on macOS too.
+const max_socket_bytes = 103
+
+pub fn is_port(word: [u8], lowest: Int = 1) -> Bool {
+  word.parse_digits(10) is some(port) and lowest <= port <= 65535
+}
+
+pub fn is_forward(from: [u8], to: [u8], lowest_port: Int) -> Bool {
+  from.size + 1 + to.size <= max_forward_bytes
+    and is_listener(from, lowest_port)
+    and (is_socket(to)
+      or (split_port(to) is (host, some(port)) and is_host(host) and is_port(port)))
+}
+
+// A port with an optional address before it, or a socket.
+pub fn is_listener(word: [u8], lowest_port: Int) -> Bool {
+  if word.size > max_forward_bytes { return false }
+  match split_port(word) {
+    (address, some(port)) => (address.is_empty() or is_host(address)) and is_port(port, lowest_port)
+    (_, none) => is_socket(word) or is_port(word, lowest_port)
+  }
+}
+
+pub fn is_destination(word: [u8]) -> Bool {
+  split_port(word) is (host, some(port)) and is_host(host) and (port == "*" or is_port(port))
+}
+
+// [user@]host[:port], which may be written as an ssh:// URL.
+pub fn is_jump(word: [u8]) -> Bool {
+  in_url = word.strip_prefix("ssh://")
+  (user, after_user) = (in_url else word).cut_last('@')
+  (host, port) = split_port(after_user else user)
+  if port is some(number) and not is_port(number) { return false }
+  if user.is_empty() or word.has('#') { return false }
+  if in_url is none { return is_host(host) }
+  is_domain(host) and (after_user is none or is_domain(user))
+}
+
+pub fn is_domain(word: [u8]) -> Bool {
+  word.first() is some(first)
+    and (first.is_letter() or first.is_digit())
+    and word.all(byte => byte.is_letter() or byte.is_digit() or byte is '-' | '_' | '.')
+    and not word.contains("..")
+}
+
+// The colons of an IPv6 address, which is in brackets, don't start a port.
+fn split_port(word: [u8]) -> ([u8], [u8]?) {
+  if word.ends_with("]") { (word, none) } else { word.cut_last(':') }
+}
+
+const separators = ascii_set(`:[]\/`)
+const separators_in_brackets = ascii_set(`[]\/`)
+const separators_in_paths = ascii_set(`:[]\`)
+
+fn is_host(word: [u8]) -> Bool {
+  if word is ['[', _, .., ']'] {
+    return word[1..word.size - 1].find_in(separators_in_brackets) is none
+  }
+
+  not word.is_empty() and word.find_in(separators) is none
+}
+
+fn is_socket(word: [u8]) -> Bool {
+  word.has('/') and word.size <= max_socket_bytes and word.find_in(separators_in_paths) is none
+}
