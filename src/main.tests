@@ -188,6 +188,22 @@ test "with no safe place, insert prints no file, and its advice works" with scen
   })
 }
 
+test "insert warns of a line that some ssh can't read" with scenarios {
+  with_tool(() => {
+    (line, doubt) = each(
+      ("WarnWeakCrypto no", "doesn't know WarnWeakCrypto"),
+      ("KexAlgorithms mlkem768x25519-sha256", "lacks one of the KexAlgorithms"),
+      (`IdentityAgent ${AGENTS}/club`, "can't expand a variable in IdentityAgent"),
+    )
+    result = run_command("insert config -", input: "Host t\nPort 1\n{line}")
+    expect result.exit_code == 0
+    expect result.stderr.ends_with(
+      "checked).\nWarning: if your ssh {doubt}, it will stop for every host.\n"
+        + "Try the new file with ssh -G -F before you use it.\n"
+    )
+  })
+}
+
 fn bracket_warning(file: Str, line: Int) -> Text {
   "untangle: warning: {file}, line {line}: "
     + "[...] is read as a set of characters here, but OpenSSH takes it literally\n"
