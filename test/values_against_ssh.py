@@ -1,6 +1,6 @@
 #!/usr/bin/env python3
-"""Recommends good, damaged and misplaced values for every keyword. Whatever insert accepts, ssh
-has to read, since one line that it can't read stops it for every host."""
+"""Recommends good, damaged and misplaced values for every keyword. Whatever insert accepts with
+no warning, ssh has to read, since one line that it can't read stops it for every host."""
 import os
 import random
 import re
@@ -19,12 +19,6 @@ if not shutil.which("ssh"):
 # The names come from the source, so that a new keyword is tried without being added here.
 SOURCE = (Path(__file__).parent.parent / "src/keywords.stet").read_text()
 KEYWORDS = re.search(r'current_names = """(.*?)"""', SOURCE, re.S).group(1).split()
-
-# Whether ssh reads these depends on its version.
-BY_VERSION = """
-    CASignatureAlgorithms ChannelTimeout Ciphers GSSAPIKexAlgorithms HostbasedAcceptedAlgorithms
-    HostKeyAlgorithms KexAlgorithms MACs ObscureKeystrokeTiming PubkeyAcceptedAlgorithms Tag
-    VersionAddendum WarnWeakCrypto""".split()
 
 # Values that ssh_config(5) allows, with a bar between them.
 GOOD = {
@@ -71,7 +65,7 @@ GOOD_LINES = [
 ]
 
 # What a value may be mistaken for, and what's just past a limit.
-ANYWHERE = ["a", "<value>", "1", "yes", "none a", "a:1", "$A-", "1 (optional)"]
+ANYWHERE = ["a", "<value>", "1", "yes", "none a", "a:1", "$A-", "${UNSET}/a", "1 (optional)"]
 PAST_LIMITS = [
     "ServerAliveCountMax 2147483648", "ServerAliveInterval 2147483648", "ServerAliveInterval 3551w",
     "ServerAliveInterval 3550w1w", "ControlPersist Yes", "DynamicForward 0", "DynamicForward 65536",
@@ -98,28 +92,31 @@ def damaged(line):
     ])
 
 
-def try_line(line):
-    """Returns how insert ended, and whether ssh can still reach another host with the line added."""
+def outcome_of(line):
     with tempfile.NamedTemporaryFile("w", dir=".") as file:
         file.write(f"Host tilde\n  {line}\n")
         file.flush()
         result = subprocess.run(
             [os.environ["PROGRAM"], "insert", os.devnull, file.name], capture_output=True, text=True
         )
-        assert result.returncode in (0, 2), result
-        ssh = ["ssh", "-G", "-F", file.name, "127.0.0.1"]
-        return result, result.returncode != 0 or subprocess.run(ssh, capture_output=True).returncode == 0
+        if result.returncode == 2:
+            return "refused"
+        assert result.returncode == 0, result
+        if "it will stop for every host" in result.stderr:
+            return "warned"
+        ssh = subprocess.run(["ssh", "-G", "-F", file.name, "127.0.0.1"], capture_output=True)
+        return "fine" if ssh.returncode == 0 else "fatal"
 
 
 random.seed(int(os.environ.get("SEED", 1)))
 lines = GOOD_LINES + PAST_LIMITS + [damaged(line) for line in GOOD_LINES * 6]
 lines += [f"{keyword} {value}" for keyword in KEYWORDS for value in ANYWHERE]
-lines = [line for line in dict.fromkeys(lines) if line.split()[0] not in BY_VERSION]
+lines += [f"{keyword} 1 ${{UNSET}}/a" for keyword in ("LocalForward", "RemoteForward")]
 with ThreadPoolExecutor(2) as pool:
-    outcomes = dict(zip(lines, pool.map(try_line, lines)))
+    outcomes = dict(zip(lines, pool.map(outcome_of, lines)))
 
-refused = [line for line in GOOD_LINES if outcomes[line][0].returncode != 0]
-assert not refused, refused
+doubted = [line for line in GOOD_LINES if outcomes[line] != "fine"]
+assert not doubted, doubted
 
-fatal = [line for line, (_, ssh_works) in outcomes.items() if not ssh_works]
+fatal = [line for line, outcome in outcomes.items() if outcome == "fatal"]
 assert not fatal, f"{len(fatal)} accepted lines stop ssh for every host: {fatal[:20]}"
