@@ -6,6 +6,7 @@ import ./display
 import ./hosts
 import ./resolve { Change }
 import ./revision { Conflict }
+import ./values
 
 const context_lines = 3
 
@@ -29,6 +30,15 @@ pub fn report(before: [u8], after: [u8], recommended: Block, audience: Audience)
     pattern => not pattern.is_negated and hosts.has_wildcard(pattern.glob)
   ) {
     output.add("\nThe block also applies to any unlisted host that its wildcards match.")
+  }
+
+  doubts = recommended.settings.filter_map(setting => values.doubt(setting.value))
+  for doubt in doubts {
+    output.add("\nWarning: if your ssh {doubt}, it will stop for every host.")
+  }
+
+  if not doubts.is_empty() {
+    output.add("\nTry the new file with ssh -G -F before you use it.")
   }
 
   output

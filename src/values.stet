@@ -95,6 +95,29 @@ pub fn mistake(value: Value) -> Text? {
   if fits(form, value.words) { none } else { "{keyword} takes {form.wanted}" }
 }
 
+const newer_than_9_2 = "ChannelTimeout ObscureKeystrokeTiming Tag VersionAddendum WarnWeakCrypto"
+
+const algorithm_lists = """
+  CASignatureAlgorithms Ciphers GSSAPIKexAlgorithms HostbasedAcceptedAlgorithms HostKeyAlgorithms
+  KexAlgorithms MACs PubkeyAcceptedAlgorithms
+  """
+
+// ssh expands the variables in these as it reads the file, and in others only when they're used.
+const expanded_early = "DynamicForward ForwardAgent IdentityAgent LocalForward RemoteForward"
+
+// Whether ssh can read some values depends on its version or its environment. For one of those,
+// this returns the end of a sentence that starts "It will stop if it …".
+pub fn doubt(value: Value) -> Text? {
+  keyword = value.keyword
+  if newer_than_9_2.words().has(keyword) { return "doesn't know {keyword}" }
+  if algorithm_lists.words().has(keyword) { return "lacks one of the {keyword}" }
+  if expanded_early.words().has(keyword) and value.words.any(word => word.contains(`${`)) {
+    return "can't expand a variable in {keyword}"
+  }
+
+  none
+}
+
 fn fits(form: Form, words: [Word]) -> Bool {
   match (form, words) {
     (:word, [_]) | (:words, _) => true
@@ -204,7 +227,7 @@ fn is_device(word: [u8]) -> Bool { is_one_of(word, "any") or is_number(word, max
 
 fn is_agent(word: [u8]) -> Bool {
   name = word.strip_prefix("$") else return true
-  name.starts_with("\{")
+  name.starts_with(`{`)
     or (not name.is_empty()
       and name.all(byte => byte.is_letter() or byte.is_digit() or byte == '_'))
 }

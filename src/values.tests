@@ -6,7 +6,9 @@ fn mistake_in(line: Str) -> Text? { mistake(config.parse(line)[0].settings[0].va
 
 fn is_accepted(line: Str) -> Bool { mistake_in(line) is none }
 
-expect flags.words().all(keywords.is_known)
+expect [flags, newer_than_9_2, algorithm_lists, expanded_early].all(
+  names => names.words().all(keywords.is_known)
+)
 
 test "a mistake says what the keyword takes" {
   expect mistake_in("ServerAliveInterval <seconds>")
