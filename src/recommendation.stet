@@ -152,6 +152,11 @@ test "a setting that ssh wouldn't keep to the server is refused" {
   expect parse("Host a\n{line}") fails ParseError { line: 2, .. }
 }
 
+test "so is a time of none, which any later line would replace" {
+  keyword = each("ConnectTimeout", "ForwardX11Timeout", "ServerAliveInterval")
+  expect parse("Host a\n{keyword} none") fails ParseError { line: 2, .. }
+}
+
 test "values that ssh takes are accepted" {
   line = each(
     "Port 65535",

@@ -71,6 +71,29 @@ test "another host's keys keep their order" {
   ) == "Host *; IdentityFile a; IdentityFile b; Host m; Port 1; Host t m*; IdentityFile b; Port 1"
 }
 
+test "a line can't reach another host by filling in what its own line leaves open" {
+  (own, recommended) = each(
+    ("ForwardAgent yes", "ForwardAgent ~/club.sock"),
+    ("RekeyLimit 1G", "RekeyLimit 1G 1h"),
+    ("ConnectTimeout none", "ConnectTimeout 1"),
+    ("ForwardX11Timeout none", "ForwardX11Timeout 1"),
+    ("ServerAliveInterval none", "ServerAliveInterval 1"),
+  )
+  expect revised("Host m; {own}", "Host t m*; {recommended}") fails Conflict { host: ['m'], .. }
+}
+
+test "such a line is inserted if the other host leaves nothing open" {
+  (own, recommended) = each(
+    ("ForwardAgent ~/own.sock", "ForwardAgent ~/club.sock"),
+    ("ForwardAgent no", "ForwardAgent yes"),
+    ("RekeyLimit 1G 2h", "RekeyLimit 1G 1h"),
+    ("RekeyLimit 1G", "RekeyLimit 2G none"),
+    ("ServerAliveInterval 60", "ServerAliveInterval 1"),
+  )
+  expect revised("Host m; {own}", "Host t m*; {recommended}")
+    == "Host m; {own}; Host t m*; {recommended}"
+}
+
 // The server t has a user, a port and two keys, and is recommended another user and a third key.
 fn passes_check(revision: Str) -> Bool {
   before = config.parse("User ann\nPort 1\nIdentityFile a\nIdentityFile b")
