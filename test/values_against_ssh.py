@@ -1,6 +1,8 @@
 #!/usr/bin/env python3
 """Recommends good, damaged and misplaced values for every keyword. Whatever insert accepts with
-no warning, ssh has to read, since one line that it can't read stops it for every host."""
+no warning, ssh has to read, since one line that it can't read stops it for every host. Nor
+may it change what ssh makes of another listed host."""
+import functools
 import os
 import random
 import re
@@ -92,20 +94,47 @@ def damaged(line):
     ])
 
 
-def outcome_of(line):
+OTHER = "127.0.0.1"  # With CanonicalizePermittedCNAMEs, even ssh -G would look a name up.
+
+
+def run_on(text, command, given=""):
     with tempfile.NamedTemporaryFile("w", dir=".") as file:
-        file.write(f"Host tilde\n  {line}\n")
+        file.write(text)
         file.flush()
-        result = subprocess.run(
-            [os.environ["PROGRAM"], "insert", os.devnull, file.name], capture_output=True, text=True
-        )
-        if result.returncode == 2:
-            return "refused"
-        assert result.returncode == 0, result
-        if "it will stop for every host" in result.stderr:
-            return "warned"
-        ssh = subprocess.run(["ssh", "-G", "-F", file.name, "127.0.0.1"], capture_output=True)
-        return "fine" if ssh.returncode == 0 else "fatal"
+        return subprocess.run(command(file.name), input=given, capture_output=True, text=True)
+
+
+def insert(text, block):
+    return run_on(text, lambda file: [os.environ["PROGRAM"], "insert", file, "-"], block)
+
+
+@functools.cache
+def other_settings(text):
+    """Returns none if ssh can't read the file."""
+    result = run_on(text, lambda file: ["ssh", "-G", "-F", file, OTHER])
+    lines = list(dict.fromkeys(result.stdout.splitlines()))  # ssh lists a repeated SendEnv twice.
+    return lines if result.returncode == 0 else None
+
+
+def outcome_of(line):
+    result = insert("", f"Host tilde\n  {line}\n")
+    if result.returncode == 2:
+        return "refused"
+    assert result.returncode == 0, result
+    if "it will stop for every host" in result.stderr:
+        return "warned"
+    return "fine" if other_settings(result.stdout) else "fatal"
+
+
+def effect_on_other(own, recommended):
+    text = f"Host {OTHER}\n  {own}\n"
+    if not other_settings(text):
+        return "unreadable"
+    result = insert(text, f"Host tilde *\n  {recommended}\n")
+    if result.returncode == 1:
+        return "refused"
+    assert result.returncode == 0, result
+    return "spared" if other_settings(result.stdout) == other_settings(text) else "changed"
 
 
 random.seed(int(os.environ.get("SEED", 1)))
@@ -120,3 +149,16 @@ assert not doubted, doubted
 
 fatal = [line for line, outcome in outcomes.items() if outcome == "fatal"]
 assert not fatal, f"{len(fatal)} accepted lines stop ssh for every host: {fatal[:20]}"
+
+# Another host has its own line for a keyword, and the recommended block's wildcard covers it.
+pairs = [
+    (f"{keyword} {own}", f"{keyword} {recommended}")
+    for keywords, values in GOOD.items() for keyword in keywords.split()
+    for own in {"none", *values.split("|")} for recommended in values.split("|")
+]
+with ThreadPoolExecutor(2) as pool:
+    effects = list(pool.map(lambda pair: effect_on_other(*pair), pairs))
+
+changed = sorted(pair for pair, effect in zip(pairs, effects) if effect == "changed")
+assert not changed, f"{len(changed)} accepted lines change another host: {changed[:20]}"
+assert effects.count("spared") >= 700, effects.count("spared")
