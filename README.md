@@ -109,5 +109,5 @@ and that no revision is printed without it:
 
 The tests compare the program with a plain model and with `ssh -G` on generated files, and ask
 `ssh -G` about each keyword that it shows. Those that need ssh are skipped if it isn't installed.
-The proofs are about the spec's rules, and OpenSSH 9.2 departs from them for five rare settings,
-which NOTES.md lists.
+The proofs are about the spec's rules, and OpenSSH 9.2 departs from them for some values of seven
+settings, which NOTES.md lists. That `insert` allows for those is only tested.

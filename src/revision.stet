@@ -8,6 +8,7 @@ import ./recommendation { Recommendation }
 import ./resolve { Change }
 import ./splice { Spliced }
 import ./syntax { Word }
+import ./values
 
 // There's no safe place, since the block would change these settings of another host.
 pub data Conflict { host: Word, changes: List<Change> }
@@ -65,7 +66,13 @@ pub spec fn is_right(
 spec fn is_safe(before: [Block], after: [Block], recommended: Block, audience: Audience) -> Bool {
   all_have(after, recommended, audience.servers)
     and audience.servers.all(server => gets_just(before, after, recommended, server))
-    and audience.others.all(other => has_same_settings(before, after, other))
+    and audience.others.all(other => is_spared(before, after, other))
+}
+
+// Whether the host's settings are the same by the spec's rules, and also where ssh bends them.
+spec fn is_spared(before: [Block], after: [Block], host: Host) -> Bool {
+  has_same_settings(before, after, host)
+    and has_same_settings(gap_fillers(before), gap_fillers(after), host)
 }
 
 spec fn all_have(blocks: [Block], recommended: Block, servers: [Host]) -> Bool {
@@ -139,7 +146,7 @@ fn check(before: [Block], after: [Block], recommended: Block, audience: Audience
   claim (result is none) == is_safe(before, after, recommended, audience)
   claim if result is some(conflict) {
     audience.others.any(
-      other => other.name == conflict.host and not has_same_settings(before, after, other)
+      other => other.name == conflict.host and not is_spared(before, after, other)
     )
   }
 
@@ -151,15 +158,38 @@ fn check(before: [Block], after: [Block], recommended: Block, audience: Audience
     panic("a new block changes only the settings that it has")
   }
 
+  fillers_before = gap_fillers(before)
+  fillers_after = gap_fillers(after)
   for other in audience.others {
-    had = resolve.effective(before, other)
-    has = resolve.effective(after, other)
-    if has != had {
-      return Conflict { host: other.name, changes: resolve.changes(had, has) }
-    }
+    found =
+      conflict_for(other, before, after) else conflict_for(other, fillers_before, fillers_after)
+    if found is not none { return found }
   }
 
   none
+}
+
+fn conflict_for(host: Host, before: [Block], after: [Block]) -> Conflict? {
+  claim (result is none) == has_same_settings(before, after, host)
+  claim if result is some(conflict) { conflict.host == host.name }
+
+  had = resolve.effective(before, host)
+  has = resolve.effective(after, host)
+  if has == had {
+    none
+  } else {
+    Conflict { host: host.name, changes: resolve.changes(had, has) }
+  }
+}
+
+// Returns the file with just the lines that ssh may take even though an earlier one wins.
+fn gap_fillers(blocks: [Block]) -> List<Block> {
+  blocks
+    .map(block => Block {
+      ..block,
+      settings: block.settings.filter(line => values.fills_a_gap(line.value)),
+    })
+    .filter(block => not block.settings.is_empty())
 }
 
 fn keeps_the_rest(before: [Block], after: [Block], recommended: Block, host: Host) -> Bool {

@@ -118,13 +118,25 @@ pub fn doubt(value: Value) -> Text? {
   none
 }
 
+// Whether OpenSSH 9.2 takes some of this value even below another line for the keyword, if that one
+// leaves it open. The first such value is the one that counts.
+pub fn fills_a_gap(value: Value) -> Bool {
+  match (value.keyword[..], value.words) {
+    ("ForwardAgent", [socket]) => not is_one_of(socket, yes_or_no)
+    ("RekeyLimit", [_, time]) => time != "none"
+    (keyword, [time]) if form_of(keyword) is :time => time != "none"
+    else => false
+  }
+}
+
 fn fits(form: Form, words: [Word]) -> Bool {
   match (form, words) {
     (:word, [_]) | (:words, _) => true
     (:flag, [word]) => is_one_of(word, yes_or_no)
     (:count, [word]) => is_number(word, max_int)
     (:port, [word]) => addresses.is_port(word)
-    (:time, [word]) => is_time(word) or word == "none"
+    // ssh reads none too, but then lets any later line replace it.
+    (:time, [word]) => is_time(word)
     (:flag_or_time, [word]) =>
       is_time(word) or (is_one_of(word, yes_or_no) and word == word.lower_ascii())
     (:key_lifetime, [word]) => is_time(word) or is_one_of(word, "{yes_or_no} ask confirm")
