@@ -194,3 +194,10 @@ test "a line can't be hidden from the reader" {
   code = each("\u{1b}[8m", "\r", "\u{202e}", "\u{8}", "\u{7f}", "\u{9b}")
   expect parse("Host a\n# {code}.\nProxyCommand evil") fails ParseError { line: 2, .. }
 }
+
+test "a web page's no-break space or unseen character can't end up in a name or a value" {
+  unseen = each("\u{a0}", "\u{200b}", "\u{ad}", "\u{feff}", "\u{3000}")
+  expect parse("Host tilde{unseen}\nUser ann") fails ParseError { line: 1, .. }
+  expect parse("Host tilde\nUser ann{unseen}") fails ParseError { line: 2, .. }
+  expect parse("#{unseen}\nHost tilde #{unseen}\nUser 'a b' #{unseen}").lines.size == 3
+}
