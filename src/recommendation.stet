@@ -1,4 +1,5 @@
 // Reads the block that a server recommends, which is usually pasted from a web page.
+import unicode
 import ./config { Block, ParseError, Value }
 import ./keywords
 import ./values
@@ -200,4 +201,21 @@ test "a web page's no-break space or unseen character can't end up in a name or 
   expect parse("Host tilde{unseen}\nUser ann") fails ParseError { line: 1, .. }
   expect parse("Host tilde\nUser ann{unseen}") fails ParseError { line: 2, .. }
   expect parse("#{unseen}\nHost tilde #{unseen}\nUser 'a b' #{unseen}").lines.size == 3
+}
+
+test "nor can any other of Unicode's spaces and format characters, wherever it is" {
+  block = each(
+    "Host a _b\nPort 1",
+    "Host a !b_\nPort 1",
+    "Host a\nSendEnv A B_C",
+    "Host a\nLocalCommand ls_-l",
+  )
+  for code in 0x80..=0x10ffff {
+    char = Char.of(u32(code)) else continue
+    if unicode.category(char) is :space_separator | :format {
+      expect parse(block.replace("_", "{char}")) fails ParseError { .. }
+    }
+  }
+
+  for letter in ["ë", "e\u{308}", "ж", "猫"] { _ = parse(block.replace("_", letter)) }
 }
