@@ -69,8 +69,9 @@ It reads Host lines, settings (`Key value` or `Key=value`, with quotes) and comm
 Patterns are matched by glibc's fnmatch, so `[0-9]` works here but not in OpenSSH, and gets a warning.
 
 A recommendation is one Host block. As one bad line stops ssh for every host, it's refused for an
-unknown keyword, a value that ssh can't read, or a control character. It's also refused for
-`StreamLocalBindMask` or `SyslogFacility`, which OpenSSH 9.2 applies to every host.
+unknown keyword, a value that ssh can't read, or a control character. It's also refused for a
+no-break space or other unseen character in a name or a value, and for `StreamLocalBindMask` or
+`SyslogFacility`, which OpenSSH 9.2 applies to every host.
 
 The program doesn't know which ssh you have, and goes by Debian's OpenSSH 9.2. A newer keyword, a
 list of algorithms or a `${VARIABLE}` that your ssh might not be able to read gets a warning.

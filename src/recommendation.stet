@@ -2,6 +2,7 @@
 import unicode
 import ./config { Block, ParseError, Value }
 import ./keywords
+import ./syntax { Word }
 import ./values
 
 // `lines` has the comments too, but no line endings and no blank lines at either end.
@@ -48,6 +49,10 @@ pub fn parse(text: [u8]) -> Recommendation {
     fail ParseError { line: block.line, reason: "a pattern is empty" }
   }
 
+  if unseen_character(block.patterns.map(pattern => pattern.glob)) is some(reason) {
+    fail ParseError { line: block.line, reason }
+  }
+
   pasted = text.split('\n').list()
   for setting in block.settings {
     if mistake(setting.value, pasted[setting.line - 1]) is some(reason) {
@@ -70,6 +75,7 @@ fn mistake(value: Value, line: [u8]) -> Text? {
   keyword = value.keyword
   if not keywords.is_known(keyword) { return "\"{keyword}\" isn't a known keyword" }
   if value.words.any(word => word.is_empty()) { return "{keyword} has an empty value" }
+  if unseen_character(value.words) is some(reason) { return reason }
   if keywords.reaches_every_host(keyword) { return "ssh would apply {keyword} to every host" }
 
   // ssh reads this value from the line as it's written.
@@ -78,6 +84,18 @@ fn mistake(value: Value, line: [u8]) -> Text? {
   }
 
   values.mistake(value)
+}
+
+// ssh takes a no-break space or the like as part of a word, which then isn't what it looks like.
+fn unseen_character(words: [Word]) -> Text? {
+  unseen = try words.flat_map(word => word.utf8_lossy().char_list()).first_where(is_unseen)
+  "the line has an unseen character, U+{Int(unseen).hex(4).upper_ascii()}, so type it afresh"
+}
+
+fn is_unseen(char: Char) -> Bool {
+  (char.is_space() and char is not ' ' | '\t')
+    or unicode.is_default_ignorable(char)
+    or unicode.category(char) is :format
 }
 
 const quotes = ascii_set(`"'`)
