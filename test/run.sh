@@ -36,6 +36,13 @@ code=0
 "$PROGRAM" insert config advice > /dev/full 2> err || code=$?
 test "$code" = 3
 
+# The differences are output too, whether or not there are any.
+for file in config expected; do
+  code=0
+  "$PROGRAM" insert "$file" advice > out 2> /dev/full || code=$?
+  test "$code" = 3 || { echo "$file: the differences were lost, but it exited with $code"; exit 1; }
+done
+
 # They also survive when there's nothing to add.
 expect_exit 0 "$PROGRAM" insert expected advice
 cmp expected out
