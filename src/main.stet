@@ -134,10 +134,10 @@ fn run_insert(file: Input, pasted: Input, names: Names) {
     }
 
     print(revised.text)
-    io.print_error("\n{summary}")
+    print_differences(summary)
   } else {
     print(file.text)
-    io.print_error("\nNo differences: the server has the recommended settings already.")
+    print_differences("No differences: the server has the recommended settings already.")
   }
 }
 
@@ -185,5 +185,12 @@ fn print(output: [u8]) {
 
   io.with_stdout(add => add(output)) catch e {
     fail Failure { exit_code: lost_output, message: "the output is incomplete: {e.text()}" }
+  }
+}
+
+// io.print_error would ignore a failure.
+fn print_differences(summary: Str) {
+  if Stderr.write("\n{summary}\n") is :failed(_) {
+    fail Failure { exit_code: lost_output, message: "the differences are incomplete" }
   }
 }
