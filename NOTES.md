@@ -1,11 +1,13 @@
 # Notes
 
 ## Open questions
-- **Should `[…]` in a pattern be a set of characters?** It is to fnmatch, which the spec asks for, but OpenSSH takes the brackets literally. The program follows fnmatch, and warns of each such pattern.
-- **Which hosts are "listed"?** Taken to be every name without a wildcard on a Host line of the member's file, negated or not, and any that the member adds with `--keep`.
+- **Should `[…]` in a pattern be a set of characters?** It is to fnmatch, which the spec asks for, but OpenSSH takes the brackets literally. The program follows fnmatch, and warns of each such pattern. So with `Host web[12]` in the file, a wildcard recommendation can pass the check and still change `web1` in OpenSSH.
+- **Which hosts are "listed"?** Taken to be every name without a wildcard on a Host line of the member's file, negated or not, and any that the member adds with `--keep`. A host that's only named by `ProxyJump`, or only matched by a block such as `Host *.work`, isn't listed. A wildcard recommendation can change it, and so break a listed host that jumps through it. The report says only that the wildcards reach unlisted hosts.
 - **Should a line that only some ssh can read be refused?** A keyword newer than OpenSSH 9.2, an algorithm's name or an unset `${VARIABLE}` may stop ssh for every host. It's inserted with a warning, since refusing it would fail those whose ssh can read it. To be sure, the program would have to run `ssh -G`.
 - **Should a recommendation beat the member's own block for that server?** It does, and the differences show each value that it replaces.
 - **Should the first value win even where OpenSSH 9.2 lets a later line through?** The spec says always, and the program follows it. But ssh takes the last `StreamLocalBindMask`, and takes it and `SyslogFacility` from blocks that don't match. It also lets a later line add a time to `RekeyLimit`, add a socket to `ForwardAgent`, or replace `none` in `ConnectTimeout`, `ForwardX11Timeout` or `ServerAliveInterval`. For those seven, `explain` can differ from ssh. `insert` refuses the first two and a time of `none`, and counts the rest as a change to another host. The server may still get the member's own rekey time or agent socket from below the new block.
+- **Should settings that act on other settings be followed?** Each is treated on its own. So under the member's `ClearAllForwardings yes`, a forward is shown as added though ssh drops it. And a recommended `IgnoreUnknown` replaces the member's, after which ssh refuses the server for a keyword such as `UseKeychain`.
+- **Should `insert` be able to save the file itself?** The spec says that it prints. With `> config`, the shell empties the file first, and `insert` then prints just the block and exits with 0. README.md warns of that, but only an option to save would remove the temptation.
 
 ## Rules that must always hold
 1. For a single-valued setting, the first block that matches my host and sets it wins.
@@ -21,7 +23,7 @@
 - Keywords ignore case, and an older name such as `KeepAlive` sets the same thing as its current one. An unknown keyword in the member's file counts as single-valued.
 - Values are compared as text once their quotes are off, so `yes` and `true` differ. A command is the whole rest of its line.
 - A recommended value has to be in one of the usual forms, so a few that ssh takes are refused, such as a port given by a service's name or a variable. Values in the member's own file aren't checked.
-- A repeat of an accumulated value adds nothing. For another host, a new order of its keys is a change.
+- A repeat of an accumulated value adds nothing. A `SendEnv` line is one value, so `SendEnv A` isn't a repeat of `SendEnv A B`. For another host, a new order of its keys is a change.
 - A comment that starts at the margin just above a Host line stays with that line. New lines end as the file's first line does, and a last line with no ending gets one if the block goes after it.
 - If the server has every recommended value already, the file is printed unchanged, even if the block's wildcards would cover more hosts.
 - A copy of the block that the member pasted earlier is left where it is.

@@ -98,17 +98,20 @@ list of algorithms or a `${VARIABLE}` that your ssh might not be able to read ge
 and that no revision is printed without it:
 - The server gets every recommended value and gains nothing else. It loses only the single values
   that those replace, and its other keys and forwards keep their order.
-- Every other listed host has exactly the settings that it had, in the same order.
+- Every other listed host has exactly the settings that it had, in the same order. A host that isn't
+  listed isn't checked, even if one of your wildcards matches it or you jump through it.
 
 **Only tested:**
 - Splitting a line into words, and the lists of keywords: which accumulate, which are commands, and
   which are older names. A mistake there would be shared by the proofs and the check.
-- The C code that calls fnmatch, and reading the files and the command line.
+- The C code that calls fnmatch, reading the files and the command line, and which hosts `explain`
+  reports on.
+- That ssh can read the revised file. The proofs and the check take a value to be any text.
 - That good input is accepted and bad input refused, where the block goes, and that a safe place is
   found whenever there is one. The proofs would allow a program that refused everything.
 - The wording of reports, differences and warnings, and that they pass on no control characters.
 
 The tests compare the program with a plain model and with `ssh -G` on generated files, and ask
-`ssh -G` about each keyword that it shows. Those that need ssh are skipped if it isn't installed.
-The proofs are about the spec's rules, and OpenSSH 9.2 departs from them for some values of seven
-settings, which NOTES.md lists. That `insert` allows for those is only tested.
+`ssh -G` about each keyword, with good and damaged values. Those that need ssh are skipped if it
+isn't installed. The proofs are about the spec's rules, and OpenSSH 9.2 departs from them for some
+values of seven settings, which NOTES.md lists. That `insert` allows for those is only tested.
