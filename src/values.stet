@@ -58,13 +58,15 @@ table form_of(keyword: Str) -> Form {
 }
 
 const flags = """
-  BatchMode CanonicalizeFallbackLocal CheckHostIP ClearAllForwardings
-  EnableEscapeCommandline EnableSSHKeysign ExitOnForwardFailure ForkAfterAuthentication ForwardX11
-  ForwardX11Trusted GatewayPorts GSSAPIAuthentication GSSAPIDelegateCredentials GSSAPIKeyExchange
+  BatchMode CanonicalizeFallbackLocal CheckHostIP ClearAllForwardings EnableEscapeCommandline
+  EnableSSHKeysign ExitOnForwardFailure ForkAfterAuthentication ForwardX11 ForwardX11Trusted
+  GatewayPorts GSSAPIAuthentication GSSAPIDelegateCredentials GSSAPIKeyExchange
   GSSAPIRenewalForcesRekey GSSAPITrustDns HashKnownHosts HostbasedAuthentication IdentitiesOnly
   KbdInteractiveAuthentication NoHostAuthenticationForLocalhost PasswordAuthentication
   PermitLocalCommand ProxyUseFdpass StdinNull StreamLocalBindUnlink TCPKeepAlive VisualHostKey
   """
+
+const log_levels = "quiet fatal error info verbose debug debug1 debug2 debug3"
 
 // The answers to a keyword that has a fixed set of them, in any case.
 table choices(keyword: Str) -> Str? {
@@ -73,7 +75,7 @@ table choices(keyword: Str) -> Str? {
   "Compression"                          => "yes no"
   "ControlMaster"                        => "yes no true false ask auto autoask"
   "FingerprintHash"                      => "md5 sha1 sha256 sha384 sha512"
-  "LogLevel"                             => "quiet fatal error info verbose debug debug1 debug2 debug3"
+  "LogLevel"                             => log_levels
   "PubkeyAuthentication"                 => "yes no true false unbound host-bound"
   "RequestTTY"                           => "yes no true false force auto"
   "SessionType"                          => "none subsystem default"
@@ -106,7 +108,7 @@ const algorithm_lists = """
 const expanded_early = "DynamicForward ForwardAgent IdentityAgent LocalForward RemoteForward"
 
 // Whether ssh can read some values depends on its version or its environment. For one of those,
-// this returns the end of a sentence that starts "It will stop if it …".
+// this returns the words that follow "if your ssh" in a warning.
 pub fn doubt(value: Value) -> Text? {
   keyword = value.keyword
   if newer_than_9_2.words().has(keyword) { return "doesn't know {keyword}" }
