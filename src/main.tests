@@ -188,6 +188,54 @@ test "with no safe place, insert prints no file, and its advice works" with scen
   })
 }
 
+fn insert_into(file: Str, block: Str) -> CommandResult {
+  write_file("config", file)
+  write_file("recommended", block)
+  run_command("insert config recommended")
+}
+
+test "a host that either file jumps through can't change" with scenarios {
+  with_tool(() => {
+    (file, line) = each(
+      ("Host work\n  HostName 10.0.0.5\n  ProxyJump gate.club\n\n", "User newbie"),
+      ("", "ProxyJump gate.club"),
+    )
+    result = insert_into("{file}Host *\n  User ann\n", "Host tilde.club *.club\n  {line}\n")
+    expect result.exit_code == 1 and result.stdout.is_empty()
+    expect result.stderr.contains("it also changes gate.club:")
+  })
+}
+
+test "the block goes lower to spare a jump host, and every hop is checked" with scenarios {
+  with_tool(() => {
+    file = "Host tilde.club\n  Compression yes\n\n"
+      + "Host work\n  ProxyJump ann@edge.example:22,ssh://gate.club\n\n"
+      + "Host g*.club\n  Port 2200\n"
+    block = "Host tilde.club *.club\n  Port 2222\n"
+    result = insert_into(file, block)
+    expect result.exit_code == 0 and result.stdout == "{file}\n{block}"
+    expect result.stderr.contains("(3 checked)")
+  })
+}
+
+test "the server may change even if it's a jump host, and none isn't a host" with scenarios {
+  with_tool(() => {
+    work = "Host work\n  ProxyJump tilde.club\n\n"
+    defaults = "Host *\n  User ann\n  ProxyJump none\n"
+    block = "Host tilde.club\n  User newbie\n"
+    result = insert_into(work + defaults, block)
+    expect result.exit_code == 0 and result.stdout == "{work}{block}\n{defaults}"
+    expect result.stderr.contains("(1 checked)")
+  })
+}
+
+test "explain doesn't list a jump host" with scenarios {
+  with_tool(() => {
+    write_file("config", "Host work\nProxyJump gate\n")
+    expect run_command("explain config") == run_command("explain config work")
+  })
+}
+
 test "insert warns of a line that some ssh can't read" with scenarios {
   with_tool(() => {
     (line, doubt) = each(
