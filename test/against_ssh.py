@@ -77,3 +77,37 @@ for _ in range(60):
     assert set(ssh_settings(revised, SERVER)) == set(ssh_settings(ideal, SERVER)), (text, advice)
 
 assert exit_codes.count(0) >= 20 and exit_codes.count(1) >= 5, exit_codes
+
+
+def route(*options):
+    """Returns the hosts that ssh would jump through to reach work, the last one first."""
+    command = ["ssh", "-TGv", "-F", "config", *options, "work"]
+    log = subprocess.run(command, capture_output=True, text=True, check=True).stderr
+    jump = re.search(r"implicit ProxyCommand from ProxyJump: (.*)", log).group(1).split()
+    return [jump[-1]] + (route("-J", jump[jump.index("-J") + 1]) if "-J" in jump else [])
+
+
+# However its hops are written, a wildcard can't change a host that ssh goes through.
+HOPS = [
+    "{}", "ann@{}", "{}:2222", "{}:ssh", "{}:", "[{}]", "ann@home@[{}]:22", "%r@{}", "ssh://{}",
+    "ssh://ann@{}:22", "ssh://ann%40home@{}/", "ssh://{}.",
+]
+changed = []
+for form in HOPS * 2:
+    forms = [form] + random.sample(HOPS, random.randint(0, 2))
+    random.shuffle(forms)
+    hops = ",".join(hop.format(f"gate{number}.club") for number, hop in enumerate(forms))
+    text = f"Host work\n  ProxyJump {hops}{random.choice(['', ' # ours', '#ours'])}\n"
+    with open("config", "w") as file:
+        file.write(text)
+
+    gates = route()
+    assert len(gates) == len(forms), (hops, gates)
+    for gate in gates:
+        result = untangle("insert", "config", "-", given=f"Host {SERVER} {gate}*\n  User newbie\n")
+        assert result.returncode in (0, 1), result
+        revised = result.stdout.decode() or text
+        if ssh_settings(revised, gate) != ssh_settings(text, gate):
+            changed.append((hops, gate))
+
+assert not changed, f"{len(changed)} insertions change a jump host: {changed[:5]}"
