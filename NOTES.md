@@ -2,7 +2,6 @@
 
 ## Open questions
 - **Should `[…]` in a pattern be a set of characters?** It is to fnmatch, which the spec asks for, but OpenSSH takes the brackets literally. The program follows fnmatch, and warns of each such pattern. So with `Host web[12]` in the file, a wildcard recommendation can pass the check and still change `web1` in OpenSSH.
-- **Which hosts are "listed"?** Taken to be every name without a wildcard on a Host line of the member's file, negated or not, and any that the member adds with `--keep`. A host that's only named by `ProxyJump`, or only matched by a block such as `Host *.work`, isn't listed. A wildcard recommendation can change it, and so break a listed host that jumps through it. The report says only that the wildcards reach unlisted hosts.
 - **Should a line that only some ssh can read be refused?** A keyword newer than OpenSSH 9.2, an algorithm's name or an unset `${VARIABLE}` may stop ssh for every host. It's inserted with a warning, since refusing it would fail those whose ssh can read it. To be sure, the program would have to run `ssh -G`.
 - **Should a recommendation beat the member's own block for that server?** It does, and the differences show each value that it replaces.
 - **Should the first value win even where OpenSSH 9.2 lets a later line through?** The spec says always, and the program follows it. But ssh takes the last `StreamLocalBindMask`, and takes it and `SyslogFacility` from blocks that don't match. It also lets a later line add a time to `RekeyLimit`, add a socket to `ForwardAgent`, or replace `none` in `ConnectTimeout`, `ForwardX11Timeout` or `ServerAliveInterval`. For those seven, `explain` can differ from ssh. `insert` refuses the first two and a time of `none`, and counts the rest as a change to another host. The server may still get the member's own rekey time or agent socket from below the new block.
@@ -14,12 +13,14 @@
 2. A setting that accumulates gets the value of every matching block, in the file's order.
 3. A block never applies to a host that one of its `!` patterns matches.
 4. After a revision, the server really gets every recommended setting, and keeps each setting that the recommendation doesn't replace.
-5. A revision leaves the settings of every other listed host exactly as they were.
+5. Apart from the server, a revision leaves the settings of every listed host and jump host exactly as they were.
 6. My comments and all my other lines survive byte for byte, and my file is never written to.
 7. A revision adds only the lines that I pasted, blank lines, and a `Host *` line if the settings at the top need one.
 
 ## Other rules
 - Patterns are case-sensitive, a `?` is one byte, and a backslash in a pattern is an ordinary character. A line with only `!` patterns matches nobody.
+- A name on a Host line is listed even if it's negated.
+- A jump host is any hop of any `ProxyJump` line, even one that's overridden, without its `ssh://`, user, port or brackets. `none` in any case, a name with `%` and a hop that can't be read name no host. A hop's port can be read if it's from 1 to 65535, empty, `ssh`, `http` or `https`.
 - Keywords ignore case, and an older name such as `KeepAlive` sets the same thing as its current one. An unknown keyword in the member's file counts as single-valued.
 - Values are compared as text once their quotes are off, so `yes` and `true` differ. A command is the whole rest of its line.
 - A recommended value has to be in one of the usual forms, so a few that ssh takes are refused, such as a port given by a service's name or a variable. Values in the member's own file aren't checked.

@@ -59,7 +59,10 @@ host would change.
 - Write `-` for the recommended file to paste it in.
 - The server's names are those that the recommended Host line gives in full. `--server HOST` adds
   one that it only matches by a wildcard.
-- `--keep HOST` protects a host that your file doesn't list.
+- Each host that a `ProxyJump` line names, in either file, is protected and counted like a listed
+  one, unless it's the server. `ProxyCommand` isn't searched, and a name with `%` is passed over.
+- `--keep HOST` protects any other host, such as one that only a wildcard matches, or one that a
+  `ProxyCommand` goes through.
 
 It exits with 1 if there's no safe place, 2 for input that it can't use, and 3 if output was lost.
 
@@ -87,8 +90,9 @@ list of algorithms or a `${VARIABLE}` that your ssh might not be able to read ge
   from a block that doesn't apply.
 - `explain` traces every line that applies, and is right about whether it wins, adds, repeats or is
   overridden, and by which line. Turning that into the printed table is only tested.
-- `insert` checks every host that either file names in full, and every `--keep` and `--server`. Each
-  is matched against every pattern of both files, and only the server's names may change.
+- `insert` checks every host that either file names in full, every host that's found on a
+  `ProxyJump` line, and every `--keep` and `--server`. Each is matched against every pattern of both
+  files, and only the server's names may change. Finding the hosts on such a line is only tested.
 - A revision is every byte of the old file, in order, with the pasted lines added in one place. The
   only other additions are line endings, blank lines and perhaps a `Host *` line.
 - What `insert` writes to standard output is that revision, once, or your file unchanged just when
@@ -98,8 +102,8 @@ list of algorithms or a `${VARIABLE}` that your ssh might not be able to read ge
 and that no revision is printed without it:
 - The server gets every recommended value and gains nothing else. It loses only the single values
   that those replace, and its other keys and forwards keep their order.
-- Every other listed host has exactly the settings that it had, in the same order. A host that isn't
-  listed isn't checked, even if one of your wildcards matches it or you jump through it.
+- Every other listed host or jump host has exactly the settings that it had, in the same order. No
+  other host is checked, even if one of your wildcards matches it.
 
 **Only tested:**
 - Splitting a line into words, and the lists of keywords: which accumulate, which are commands, and

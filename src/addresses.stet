@@ -41,6 +41,26 @@ pub fn is_jump(word: [u8]) -> Bool {
   is_domain(host) and (after_user is none or is_domain(user))
 }
 
+// Returns the host that ssh looks up for a hop, unless that's unknown or there's none. This reads
+// more than `is_jump` allows, since the member's own file may have any form that ssh takes.
+pub fn jump_host(hop: [u8]) -> [u8]? {
+  if hop.equals_no_case_ascii("none") { return none }
+  in_url = hop.strip_prefix("ssh://").map(url => url.strip_suffix("/") else url)
+  (user, after_user) = (in_url else hop).cut_last('@')
+  (host, port) = split_port(after_user else user)
+  if user.is_empty() or not is_host(host) or host.has('%') { return none }
+  if port is some(given) and not is_jump_port(given) { return none }
+  name = host.trim_chars(brackets)
+
+  // In a URL, ssh drops the dot that ends a full name.
+  if in_url is not none and name is [_, .., '.'] { name[..name.size - 1] } else { name }
+}
+
+// ssh also takes the name of any service that its machine lists. These are the ones it's run on.
+fn is_jump_port(word: [u8]) -> Bool {
+  is_port(word) or word.is_empty() or word == "ssh" or word == "http" or word == "https"
+}
+
 pub fn is_domain(word: [u8]) -> Bool {
   word.first() is some(first)
     and (first.is_letter() or first.is_digit())
@@ -53,6 +73,7 @@ fn split_port(word: [u8]) -> ([u8], [u8]?) {
   if word.ends_with("]") { (word, none) } else { word.cut_last(':') }
 }
 
+const brackets = ascii_set("[]")
 const separators = ascii_set(`:[]\/`)
 const separators_in_brackets = ascii_set(`[]\/`)
 const separators_in_paths = ascii_set(`:[]\`)

@@ -1,5 +1,6 @@
 // Sorts the hosts into those that a revision is meant for and those that it mustn't touch.
-import ./config { Block, Pattern }
+import ./addresses
+import ./config { Block, Pattern, Value }
 import ./hosts { Host }
 import ./syntax { Word }
 
@@ -13,7 +14,7 @@ const catch_all = Block { patterns: [Pattern { glob: ['*'], is_negated: false }]
 
 // Whether nobody is left out, and each host is on the right side. The server's names are
 // `server_names`, and those that `recommended` gives in full and applies to. The others are the
-// rest of those that either file gives in full, and `kept_names`.
+// rest of those that either file gives in full or jumps through, and `kept_names`.
 pub spec fn Audience.is_complete(
   self,
   blocks: [Block],
@@ -29,10 +30,20 @@ pub spec fn Audience.is_complete(
         has_host(@servers, name) or has_host(@others, name)
       }
     })
+    and (every name: Word {
+      if is_jump_host(blocks + [recommended], name) {
+        has_host(@servers, name) or has_host(@others, name)
+      }
+    })
     and @servers.all(host => is_server(host, recommended, server_names))
     and @others.all(host => not is_server(host, recommended, server_names))
     and @servers.all(host => host.looked_up_in == blocks + [recommended, catch_all])
     and @others.all(host => host.looked_up_in == blocks + [recommended, catch_all])
+}
+
+spec fn is_jump_host(blocks: [Block], name: Word) -> Bool {
+  opaque
+  blocks.any(block => block.settings.any(setting => hops_of(setting.value).has(name)))
 }
 
 spec fn has_host(group: [Host], name: Word) -> Bool { group.any(host => host.name == name) }
@@ -53,7 +64,8 @@ pub fn gather(
   }
 
   recommended_names = hosts.listed_names([recommended])
-  names = Set.of(recommended_names + server_names + hosts.listed_names(blocks) + kept_names).keys()
+  listed = recommended_names + server_names + hosts.listed_names(blocks) + kept_names
+  names = with_jump_hosts(listed, blocks + [recommended])
   var audience = Audience { servers: [], others: [] }
   for done, host in hosts.look_up(names, blocks + [recommended, catch_all]) {
     // Each name so far is on one side or the other, and on the one that the member asked for.
@@ -76,4 +88,25 @@ pub fn gather(
 
   if audience.servers.is_empty() { fail AudienceError.no_server }
   audience
+}
+
+fn with_jump_hosts(names: [Word], blocks: [Block]) -> List<Word> {
+  claim every name: Word {
+    result.has(name) == (names.has(name) or is_jump_host(blocks, name))
+  }
+
+  jumps = blocks.flat_map(block => block.settings.flat_map(setting => hops_of(setting.value)))
+  Set.of(names + jumps).keys()
+}
+
+// Returns the hosts that a ProxyJump line names. ssh reads its first word, as far as any `#`.
+fn hops_of(value: Value) -> List<Word> {
+  var names = List<Word>()
+  if value.keyword == "ProxyJump" and value.words is [hops, ..] {
+    for hop in hops.cut('#').0.split(',') {
+      if addresses.jump_host(hop) is some(name) { names.push(name) }
+    }
+  }
+
+  names
 }

@@ -28,3 +28,26 @@ test "names that don't fit the recommendation" {
   expect sorted_out("tilde", servers: "work") fails :not_covered(_)
   expect sorted_out("tilde", kept: "tilde") fails :server_is_kept(_)
 }
+
+fn hops_in(line: Str) -> Text {
+  with_jump_hosts([], config.parse(line)).map(name => name.utf8_lossy()).join(" ")
+}
+
+test hops_in {
+  "proxyjump=a,ann@b:22,ssh://ann@c:22,[::1]:22,[d]" => "a b c ::1 d"
+  "ProxyJump %r@a,b:ssh,c:,ssh://d./,e."             => "a b c d e."
+  "ProxyJump a#b"                                    => "a"
+  "ProxyJump a # b"                                  => "a"
+  "ProxyJump None"                                   => ""
+  "ProxyJump %h.gate,a"                              => "a"
+  "ProxyJump ,@a,ann@,b:PORT,c:0,[d,::1,e/f,g"       => "g"
+  "ProxyJump ssh://,[],ssh://a/b"                    => ""
+  "ProxyCommand ssh -W %h:%p a"                      => ""
+}
+
+test "a jump host is checked once, unless it's the server" {
+  blocks = config.parse("Host work\nProxyJump a,tilde,work,b.club\nProxyJump a:22,c")
+  recommended = config.parse("Host tilde *.club\nProxyJump d,a")[0]
+  audience = gather(blocks, recommended, words("b.club"), words("c"))
+  expect names(audience.servers) == "tilde b.club" and names(audience.others) == "work c a d"
+}
