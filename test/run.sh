@@ -48,6 +48,20 @@ expect_exit 0 "$PROGRAM" insert expected advice
 cmp expected out
 expect_text err 'No differences'
 
+# The shell empties a file before the program starts, so all that's left is to say so.
+cp config mine
+expect_exit 2 sh -c '"$PROGRAM" insert mine advice > mine'
+test ! -s mine
+expect_text err 'redirect to a new file'
+expect_text err 'the shell may just have emptied it'
+
+cp config mine
+expect_exit 2 sh -c '"$PROGRAM" insert mine advice >> mine'
+cmp config mine
+
+: > empty
+expect_exit 0 "$PROGRAM" insert empty advice
+
 expect_exit 2 "$PROGRAM" explain config ''
 expect_text err "needs a host's name"
 
