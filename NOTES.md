@@ -6,7 +6,6 @@
 - **Should a recommendation beat the member's own block for that server?** It does, and the differences show each value that it replaces.
 - **Should the first value win even where OpenSSH 9.2 lets a later line through?** The spec says always, and the program follows it. But ssh takes the last `StreamLocalBindMask`, and takes it and `SyslogFacility` from blocks that don't match. It also lets a later line add a time to `RekeyLimit`, add a socket to `ForwardAgent`, or replace `none` in `ConnectTimeout`, `ForwardX11Timeout` or `ServerAliveInterval`. For those seven, `explain` can differ from ssh. `insert` refuses the first two and a time of `none`, and counts the rest as a change to another host. The server may still get the member's own rekey time or agent socket from below the new block.
 - **Should settings that act on other settings be followed?** Each is treated on its own. So under the member's `ClearAllForwardings yes`, a forward is shown as added though ssh drops it. And a recommended `IgnoreUnknown` replaces the member's, after which ssh refuses the server for a keyword such as `UseKeychain`.
-- **Should `insert` be able to save the file itself?** The spec says that it prints. With `> config`, the shell empties the file first, and `insert` then prints just the block and exits with 0. README.md warns of that, but only an option to save would remove the temptation.
 
 ## Rules that must always hold
 1. For a single-valued setting, the first block that matches my host and sets it wins.
@@ -14,7 +13,7 @@
 3. A block never applies to a host that one of its `!` patterns matches.
 4. After a revision, the server really gets every recommended setting, and keeps each setting that the recommendation doesn't replace.
 5. Apart from the server, a revision leaves the settings of every listed host and jump host exactly as they were.
-6. My comments and all my other lines survive byte for byte, and my file is never written to.
+6. My comments and all my other lines survive byte for byte, and nothing is ever written to my file.
 7. A revision adds only the lines that I pasted, blank lines, and a `Host *` line if the settings at the top need one.
 
 ## Other rules
@@ -29,3 +28,4 @@
 - If the server has every recommended value already, the file is printed unchanged, even if the block's wildcards would cover more hosts.
 - A copy of the block that the member pasted earlier is left where it is.
 - A host's name on the command line can't have `user@`.
+- If standard error is the member's file, the exit code is 2 and there's no message, which would be written to it. `--help` and a mistake in the command line are printed before the program knows which file that is.

@@ -47,9 +47,13 @@ one. ssh's defaults and the system's own file aren't shown.
 
     No other listed host changes (1 checked).
 
-The revised file goes to standard output, and the differences to standard error. **Don't redirect
-onto the file itself,** since the shell would empty it first. Have ssh read the new one, as in
-`ssh -G -F config.new tilde.club`, and then move it into place.
+The revised file goes to standard output, and the differences to standard error. Have ssh read the
+new one, as in `ssh -G -F config.new tilde.club`, and then move it into place. There's no option to
+overwrite your file.
+
+**Don't redirect onto the file itself,** since `>` empties it before `untangle` starts. If either
+output is your file, by any name or link, both commands write nothing to it and exit with 2. That
+can't bring back what the shell emptied.
 
 The block goes above the first one that matches the server, or lower if that spares another host,
 or last if none matches. If settings above your first Host line would override it, it goes above
@@ -96,7 +100,7 @@ list of algorithms or a `${VARIABLE}` that your ssh might not be able to read ge
 - A revision is every byte of the old file, in order, with the pasted lines added in one place. The
   only other additions are line endings, blank lines and perhaps a `Host *` line.
 - What `insert` writes to standard output is that revision, once, or your file unchanged just when
-  the server has every recommended value already. The program writes no file.
+  the server has every recommended value already. The program opens no file for writing.
 
 **Checked on every run,** by reading the revised file afresh, with a proof that the check is right
 and that no revision is printed without it:
@@ -110,6 +114,7 @@ and that no revision is printed without it:
   which are older names. A mistake there would be shared by the proofs and the check.
 - The C code that calls fnmatch, reading the files and the command line, and which hosts `explain`
   reports on.
+- Noticing that an output is your own file.
 - That ssh can read the revised file. The proofs and the check take a value to be any text.
 - That good input is accepted and bad input refused, where the block goes, and that a safe place is
   found whenever there is one. The proofs would allow a program that refused everything.

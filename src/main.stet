@@ -32,7 +32,7 @@ type HostName = Text
     "needs a host's name, with no user@"
 
 data Input { name: Text, text: List<u8> }
-data Failure { exit_code: u8, message: Text }
+data Failure { exit_code: u8, message: Text? }
 
 const no_safe_place: u8 = 1
 const bad_input: u8 = 2
@@ -44,7 +44,7 @@ claim never uses files except [files.read]
 fn main() -> u8 {
   command = cli.read<Command>("untangle") catch e { return cli.report(e) }
   run(command) catch failure {
-    io.print_error("untangle: {failure.message}")
+    if failure.message is some(message) { io.print_error("untangle: {message}") }
     return failure.exit_code
   }
 
@@ -55,14 +55,13 @@ fn run(command: Command) {
   // Nothing else, such as a warning, can end up in the revised file.
   claim never uses Stdout except [print]
 
+  // No command prints until it knows that the output won't land in the member's file.
+  claim before print(_) { read_config returned _ }
+
   match command {
-    :explain(file, names) => run_explain(read_input(file.text(), file.path()), as_words(names))
+    :explain(file, names) => run_explain(read_config(file), as_words(names))
     :insert(file, pasted, names) => {
-      run_insert(
-        read_input(file.text(), file.path()),
-        read_input(pasted.text(), pasted.path()),
-        names,
-      )
+      run_insert(read_config(file), read_input(pasted.text(), pasted.path()), names)
     }
   }
 }
@@ -157,13 +156,39 @@ fn as_words(names: [HostName]) -> List<Word> {
   words
 }
 
-// Reads standard input if there's no path.
-fn read_input(name: Str, path: Path?) -> Input {
-  text = io.reader_or_stdin(path).read_all() catch e {
-    fail Failure { exit_code: bad_input, message: display.text(e.unquoted()) }
+// Refuses a file that the shell has opened as one of the program's outputs.
+fn read_config(file: cli.File) -> Input {
+  // A message would be written to the file too.
+  if is_redirected("/dev/stderr", file.path()) {
+    fail Failure { exit_code: bad_input, message: none }
   }
 
+  input = read_input(file.text(), file.path())
+  if is_redirected("/dev/stdout", file.path()) {
+    var message = "standard output is {input.name} itself, so redirect to a new file"
+    if input.text.is_empty() {
+      message.add(". {input.name} is empty, and the shell may just have emptied it")
+    }
+
+    fail Failure { exit_code: bad_input, message }
+  }
+
+  input
+}
+
+// Whether the stream is an ordinary file, and the same one as `file`.
+fn is_redirected(stream: Path, file: Path) -> Bool {
+  (io.stat(stream)?.kind == :file and io.is_same_file(stream, file)) catch e { fail unreadable(e) }
+}
+
+// Reads standard input if there's no path.
+fn read_input(name: Str, path: Path?) -> Input {
+  text = io.reader_or_stdin(path).read_all() catch e { fail unreadable(e) }
   Input { name: if path is none { "standard input" } else { display.text(name) }, text }
+}
+
+fn unreadable(error: io.Error) -> Failure {
+  Failure { exit_code: bad_input, message: display.text(error.unquoted()) }
 }
 
 fn mistake_in(file: Input, mistake: config.ParseError) -> Failure {
