@@ -64,6 +64,11 @@ pub table accumulates(keyword: Str) -> Bool {
   else                                => false
 }
 
+// Whether ClearAllForwardings acts on the keyword.
+pub fn is_forward(keyword: Str) -> Bool {
+  keyword is "LocalForward" | "RemoteForward" | "DynamicForward"
+}
+
 // Whether the value is the whole rest of the line, which ssh hands to a shell.
 pub fn is_command(keyword: Str) -> Bool {
   keyword is "ProxyCommand" | "LocalCommand" | "RemoteCommand" | "KnownHostsCommand"

@@ -3,6 +3,7 @@ import ./config { Block, Setting, Value }
 import ./hosts { Host, applies }
 import ./keywords
 import ./syntax { Word }
+import ./values { is_yes }
 
 // What a line competes for. A single-valued setting has one slot. A setting that accumulates has
 // one for each different value, so only a repeat loses.
@@ -64,6 +65,12 @@ spec fn without_repeats(values: [Value]) -> [Value] {
   last = values.last() else return []
   earlier = values[..values.size - 1]
   without_repeats(earlier) + if earlier.has(last) { [] } else { [last] }
+}
+
+// The number of the line that clears a host's forwards, given the lines that apply to it.
+pub spec fn cleared_by(lines: [Setting]) -> Int? {
+  winner = try lines.first_where(setting => setting.value.keyword == "ClearAllForwardings")
+  if is_yes(winner.value) { winner.line } else { none }
 }
 
 // A host never loses a key or a forward that's meant for it, and never gets another host's value.

@@ -45,7 +45,8 @@ pub fn revise(text: [u8], recommended: Recommendation, audience: Audience) -> Sp
 }
 
 // Whether the file is left alone just if the server has the recommended settings already, and
-// otherwise gains just the recommended lines, in a safe place.
+// otherwise gains just the recommended lines, in a safe place. Either way, no recommended forward
+// is cleared.
 pub spec fn is_right(
   outcome: Spliced?,
   text: [u8],
@@ -58,9 +59,15 @@ pub spec fn is_right(
       splice.adds_just(text, revised, recommended.lines)
         and config.parse(revised.text) returns after
         and is_safe(before, after, recommended.block, audience)
+        and gets_forwards(after, recommended.block, audience.servers)
     } else {
-      true
+      gets_forwards(before, recommended.block, audience.servers)
     }
+}
+
+spec fn gets_forwards(blocks: [Block], recommended: Block, servers: [Host]) -> Bool {
+  recommended.settings.all(setting => not keywords.is_forward(setting.value.keyword))
+    or servers.all(server => resolve.cleared_by(resolve.matching_lines(blocks, server)) is none)
 }
 
 spec fn is_safe(before: [Block], after: [Block], recommended: Block, audience: Audience) -> Bool {

@@ -131,6 +131,8 @@ pub fn fills_a_gap(value: Value) -> Bool {
   }
 }
 
+pub fn is_yes(value: Value) -> Bool { value.words is [word] and is_one_of(word, "yes true") }
+
 fn fits(form: Form, words: [Word]) -> Bool {
   match (form, words) {
     (:word, [_]) | (:words, _) => true

@@ -111,3 +111,40 @@ for form in HOPS * 2:
             changed.append((hops, gate))
 
 assert not changed, f"{len(changed)} insertions change a jump host: {changed[:5]}"
+
+
+def forwards_in(lines):
+    """Returns the port that each forward listens on."""
+    return set(re.findall(r"(?im)^(?:local|remote|dynamic)forward (\d+)", "\n".join(lines)))
+
+
+# The forwards that either command shows are the ones that ssh sets up.
+FORWARD_LINES = [
+    "LocalForward 8000 a:80", "RemoteForward 9000 a:90", "DynamicForward 1080",
+    "ClearAllForwardings yes", "ClearAllForwardings True", "ClearAllForwardings no",
+]
+misled = []
+for _ in range(100):
+    text, advice = (
+        "".join(f"Host {name}\n" + "\n".join(random.sample(FORWARD_LINES, 2)) + "\n" for name in names)
+        for names in (random.sample(["*", SERVER, "work"], 2), [SERVER])
+    )
+    with open("config", "w") as file:
+        file.write(text)
+
+    had = forwards_in(ssh_settings(text, SERVER))
+    if forwards_in(lines_in_effect(SERVER).splitlines()) != had:
+        misled.append(("explain", text))
+
+    result = untangle("insert", "config", "-", given=advice)
+    wanted = forwards_in(advice.splitlines())
+    if wanted <= forwards_in(ssh_settings(advice + text, SERVER)):
+        assert result.returncode == 0, result
+        has = forwards_in(ssh_settings(result.stdout.decode(), SERVER))
+        lost, gained = (re.findall(rf"(?m)^  [{mark}] (.*)", result.stderr.decode()) for mark in "-+")
+        if not wanted <= has or (forwards_in(lost), forwards_in(gained)) != (had - has, has - had):
+            misled.append(("differences", text, advice))
+    elif result.returncode != 1 or result.stdout:
+        misled.append(("not refused", text, advice))
+
+assert not misled, f"{len(misled)} answers are wrong about forwards: {misled[:5]}"
