@@ -5,16 +5,17 @@
 - **Should a line that only some ssh can read be refused?** A keyword newer than OpenSSH 9.2, an algorithm's name or an unset `${VARIABLE}` may stop ssh for every host. It's inserted with a warning, since refusing it would fail those whose ssh can read it. To be sure, the program would have to run `ssh -G`.
 - **Should a recommendation beat the member's own block for that server?** It does, and the differences show each value that it replaces.
 - **Should the first value win even where OpenSSH 9.2 lets a later line through?** The spec says always, and the program follows it. But ssh takes the last `StreamLocalBindMask`, and takes it and `SyslogFacility` from blocks that don't match. It also lets a later line add a time to `RekeyLimit`, add a socket to `ForwardAgent`, or replace `none` in `ConnectTimeout`, `ForwardX11Timeout` or `ServerAliveInterval`. For those seven, `explain` can differ from ssh. `insert` refuses the first two and a time of `none`, and counts the rest as a change to another host. The server may still get the member's own rekey time or agent socket from below the new block.
-- **Should settings that act on other settings be followed?** Each is treated on its own. So under the member's `ClearAllForwardings yes`, a forward is shown as added though ssh drops it. And a recommended `IgnoreUnknown` replaces the member's, after which ssh refuses the server for a keyword such as `UseKeychain`.
+- **Should settings that act on other settings be followed?** Only `ClearAllForwardings` is. A recommended `IgnoreUnknown` replaces the member's, after which ssh refuses the server for a keyword such as `UseKeychain`.
 
 ## Rules that must always hold
 1. For a single-valued setting, the first block that matches my host and sets it wins.
 2. A setting that accumulates gets the value of every matching block, in the file's order.
 3. A block never applies to a host that one of its `!` patterns matches.
-4. After a revision, the server really gets every recommended setting, and keeps each setting that the recommendation doesn't replace.
+4. After a revision, the server really gets every recommended setting, and keeps each setting that the recommendation doesn't replace or clear.
 5. Apart from the server, a revision leaves the settings of every listed host and jump host exactly as they were.
 6. My comments and all my other lines survive byte for byte, and nothing is ever written to my file.
 7. A revision adds only the lines that I pasted, blank lines, and a `Host *` line if the settings at the top need one.
+8. When `insert` succeeds, no recommended forward is cleared for the server.
 
 ## Other rules
 - Patterns are case-sensitive, a `?` is one byte, and a backslash in a pattern is an ordinary character. A line with only `!` patterns matches nobody.
@@ -29,3 +30,4 @@
 - A copy of the block that the member pasted earlier is left where it is.
 - A host's name on the command line can't have `user@`.
 - If standard error is the member's file, the exit code is 2 and there's no message, which would be written to it. `--help` and a mistake in the command line are printed before the program knows which file that is.
+- Another host's forwards are compared even if they're cleared, so giving it one more is a change.

@@ -22,7 +22,8 @@ With no host, it explains every listed one: each name without a wildcard on a Ho
 
 `IdentityFile`, `CertificateFile`, `LocalForward`, `RemoteForward`, `DynamicForward` and `SendEnv`
 accumulate. For any other setting the first value wins, and `ProxyJump` and `ProxyCommand` count as
-one. ssh's defaults and the system's own file aren't shown.
+one. If the `ClearAllForwardings` that wins is `yes` or `true`, a forward is shown as
+`cleared by line N`. ssh's defaults and the system's own file aren't shown.
 
 ## Adding a recommended block
 
@@ -60,6 +61,10 @@ or last if none matches. If settings above your first Host line would override i
 those, and they get a `Host *` line. If no place is safe, no file is printed, and you're told which
 host would change.
 
+Nor is one printed if a recommended forward would be cleared. You're told by which line, and
+`ClearAllForwardings no` in the recommended block mends it. In the server's differences, a cleared
+forward counts as absent.
+
 - Write `-` for the recommended file to paste it in.
 - The server's names are those that the recommended Host line gives in full. `--server HOST` adds
   one that it only matches by a wildcard.
@@ -68,7 +73,8 @@ host would change.
 - `--keep HOST` protects any other host, such as one that only a wildcard matches, or one that a
   `ProxyCommand` goes through.
 
-It exits with 1 if there's no safe place, 2 for input that it can't use, and 3 if output was lost.
+It exits with 1 if there's no safe place or a forward would be cleared, 2 for input that it can't
+use, and 3 if output was lost.
 
 ## The simple form
 It reads Host lines, settings (`Key value` or `Key=value`, with quotes) and comments. It refuses
@@ -92,8 +98,8 @@ list of algorithms or a `${VARIABLE}` that your ssh might not be able to read ge
 - A single-valued setting comes from the first matching block that has it. A setting that
   accumulates gets each different value of every matching block, in the file's order. No value comes
   from a block that doesn't apply.
-- `explain` traces every line that applies, and is right about whether it wins, adds, repeats or is
-  overridden, and by which line. Turning that into the printed table is only tested.
+- `explain` traces every line that applies, and is right about whether it wins, adds, repeats, is
+  overridden or is cleared, and by which line. Turning that into the printed table is only tested.
 - `insert` checks every host that either file names in full, every host that's found on a
   `ProxyJump` line, and every `--keep` and `--server`. Each is matched against every pattern of both
   files, and only the server's names may change. Finding the hosts on such a line is only tested.
@@ -101,23 +107,27 @@ list of algorithms or a `${VARIABLE}` that your ssh might not be able to read ge
   only other additions are line endings, blank lines and perhaps a `Host *` line.
 - What `insert` writes to standard output is that revision, once, or your file unchanged just when
   the server has every recommended value already. The program opens no file for writing.
+- In the file that `insert` prints, no recommended forward is cleared for any of the server's names.
 
 **Checked on every run,** by reading the revised file afresh, with a proof that the check is right
 and that no revision is printed without it:
 - The server gets every recommended value and gains nothing else. It loses only the single values
-  that those replace, and its other keys and forwards keep their order.
+  that those replace, and its other keys and forwards keep their order. That compares lines, so a
+  recommended `ClearAllForwardings` may still clear your own forwards, or bring them back.
 - Every other listed host or jump host has exactly the settings that it had, in the same order. No
   other host is checked, even if one of your wildcards matches it.
 
 **Only tested:**
-- Splitting a line into words, and the lists of keywords: which accumulate, which are commands, and
-  which are older names. A mistake there would be shared by the proofs and the check.
+- Splitting a line into words, and the lists of keywords: which accumulate, which are commands,
+  which are forwards, and which are older names. The same goes for which values mean yes. A mistake
+  there would be shared by the proofs and the check.
 - The C code that calls fnmatch, reading the files and the command line, and which hosts `explain`
   reports on.
 - Noticing that an output is your own file.
 - That ssh can read the revised file. The proofs and the check take a value to be any text.
 - That good input is accepted and bad input refused, where the block goes, and that a safe place is
   found whenever there is one. The proofs would allow a program that refused everything.
+- Leaving cleared forwards out of the differences, and which line a refusal names.
 - The wording of reports, differences and warnings, and that they pass on no control characters.
 
 The tests compare the program with a plain model and with `ssh -G` on generated files, and ask

@@ -5,7 +5,7 @@ import ./config { Block, Value }
 import ./display
 import ./hosts
 import ./resolve { Change }
-import ./revision { Conflict }
+import ./revision { Cleared, Conflict }
 import ./values
 
 const context_lines = 3
@@ -19,8 +19,10 @@ pub fn report(before: [u8], after: [u8], recommended: Block, audience: Audience)
   old_blocks = config.parse(before)
   new_blocks = config.parse(after)
   for server in audience.servers {
-    changes =
-      resolve.changes(resolve.effective(old_blocks, server), resolve.effective(new_blocks, server))
+    changes = resolve.changes(
+      resolve.after_clearing(old_blocks, server),
+      resolve.after_clearing(new_blocks, server),
+    )
     if changes.is_empty() { continue }
     output.add("\nSettings for {display.text(server.name)}:\n{list_changes(changes)}")
   }
@@ -49,6 +51,12 @@ pub fn refusal(conflict: Conflict) -> Text {
   "there's no safe place for the block. Wherever it takes effect, it also changes {name}:\n"
     + list_changes(conflict.changes)
     + "Add !{name} to its Host line, or pass --server {name} if that's the same server."
+}
+
+pub fn cleared_refusal(cleared: Cleared, file_name: Str) -> Text {
+  "{file_name}, line {cleared.line}: "
+    + "ClearAllForwardings would clear the recommended forwards for {display.text(cleared.host)}.\n"
+    + "To keep them, set ClearAllForwardings no in the recommended block."
 }
 
 fn list_changes(changes: [Change]) -> Text { changes.map(show_change).join("") }

@@ -7,7 +7,7 @@ import ./keywords
 import ./resolve
 
 // A line that loses has the number of the one that it loses to.
-type Effect = wins | adds | repeats(Int) | overridden(Int)
+type Effect = wins | adds | repeats(Int) | overridden(Int) | cleared(Int)
 
 // `block` is the index of the block that has the line.
 data Source { setting: Setting, block: Size, effect: Effect }
@@ -41,13 +41,16 @@ table describe(effect: Effect) -> Text {
   :adds             => "adds"
   :repeats(line)    => "repeats line {line}"
   :overridden(line) => "overridden by line {line}"
+  :cleared(line)    => "cleared by line {line}"
 }
 
 // What a line does, given the matching lines above it. It loses to the first of them that sets the
-// same thing, but a value that accumulates loses only to itself.
-spec fn effect_below(above: [Setting], setting: Setting) -> Effect {
+// same thing, but a value that accumulates loses only to itself. A forward that would add can still
+// be cleared, from above or below.
+spec fn effect_below(above: [Setting], setting: Setting, clearing: Int?) -> Effect {
   accumulates = keywords.accumulates(setting.value.keyword)
   match above.first_where(earlier => is_rival(earlier, setting)) {
+    none if keywords.is_forward(setting.value.keyword) and clearing is some(line) => :cleared(line)
     none => if accumulates { :adds } else { :wins }
     some(rival) if rival.value == setting.value => :repeats(rival.line)
     some(rival) => :overridden(rival.line)
@@ -69,9 +72,14 @@ fn sources(blocks: [Block], host: Host) -> List<Source> {
     blocks.get(source.block) is some(block) and block.settings.has(source.setting)
   }
 
-  claim every at, source in result { source.effect == effect_below(lines[..at], source.setting) }
+  claim every at, source in result {
+    source.effect == effect_below(lines[..at], source.setting, resolve.cleared_by(lines))
+  }
 
   winners = resolve.winners(blocks, host)
+  clearing = resolve.clearing_line(winners)
+  proof resolve.one_line_decides_clearing(blocks, host)
+  prove clearing == resolve.cleared_by(lines)
   var found = List<Source>()
   for index, block in blocks {
     invariant found.map(source => source.setting) == resolve.matching_lines(blocks[..index], host)
@@ -85,27 +93,31 @@ fn sources(blocks: [Block], host: Host) -> List<Source> {
         panic("every matching line's slot has a winner")
       }
 
-      found.push(Source { setting, block: index, effect: effect(setting, winner) })
+      found.push(Source { setting, block: index, effect: effect(setting, winner, clearing) })
     }
   }
 
   prove every source in found {
     winners.get(resolve.slot_of(source.setting.value)) is some(winner)
-      and source.effect == effect(source.setting, winner)
+      and source.effect == effect(source.setting, winner, clearing)
   }
 
   proof matching_lines_are_distinct(blocks, host)
   prove every at, source in found {
-    source.effect == effect_below(lines[..at], source.setting)
+    source.effect == effect_below(lines[..at], source.setting, clearing)
   } by {
-    effect_is_right(lines, at)
+    effect_is_right(lines, at, clearing)
   }
 
   found
 }
 
-fn effect(setting: Setting, winner: Setting) -> Effect {
+fn effect(setting: Setting, winner: Setting, clearing: Int?) -> Effect {
   if setting.line == winner.line {
+    if clearing is some(line) and keywords.is_forward(setting.value.keyword) {
+      return :cleared(line)
+    }
+
     if keywords.accumulates(setting.value.keyword) { :adds } else { :wins }
   } else if setting.value == winner.value {
     :repeats(winner.line)
@@ -114,10 +126,10 @@ fn effect(setting: Setting, winner: Setting) -> Effect {
   }
 }
 
-proof fn effect_is_right(lines: [Setting], at: Int) {
+proof fn effect_is_right(lines: [Setting], at: Int, clearing: Int?) {
   require 0 <= at < lines.size and lines.all_distinct(setting => setting.line)
   claim resolve.first_in(lines, resolve.slot_of(lines[at].value)) is some(winner)
-    and effect(lines[at], winner) == effect_below(lines[..at], lines[at])
+    and effect(lines[at], winner, clearing) == effect_below(lines[..at], lines[at], clearing)
 }
 
 proof fn matching_lines_are_distinct(blocks: [Block], host: Host) {

@@ -59,3 +59,11 @@ test "a current keyword stands for itself, in any case" {
     expect canonical(name.upper_ascii()) == name and canonical(name.lower_ascii()) == name
   }
 }
+
+test "just three settings are cleared by ClearAllForwardings" {
+  host = hosts.look_up(["tilde".bytes], [])[0]
+  expect keywords_where(
+    name => not resolve.after_clearing(config.parse("{name} 1\nClearAllForwardings yes"), host)
+      .has(setting_name(name))
+  ) == "DynamicForward LocalForward RemoteForward"
+}

@@ -123,6 +123,13 @@ fn run_insert(file: Input, pasted: Input, names: Names) {
         exit_code: no_safe_place,
         message: differences.refusal(conflict),
       }
+      revision.Cleared(cleared) => Failure {
+        exit_code: no_safe_place,
+        message: differences.cleared_refusal(
+          cleared,
+          if cleared.is_recommended { pasted.name } else { file.name },
+        ),
+      }
       config.ParseError(_) => panic("both files parse, so the two together do")
     }
   }

@@ -24,14 +24,17 @@ table Glob | text: Str | matches: [Name] {
   star     | "*"       | [:tilde, :tea, :mail]
 }
 
-table Line | text: Str           | setting: Str | adds: Bool {
-  ann      | "User ann"          | "user"       | false
-  bob      | "User bob"          | "user"       | false
-  port     | "Port 2"            | "port"       | false
-  jump     | "ProxyJump gate"    | "proxy"      | false
-  command  | "ProxyCommand gate" | "proxy"      | false
-  key_a    | "IdentityFile a"    | "key"        | true
-  key_b    | "IdentityFile b"    | "key"        | true
+table Line | text: Str                 | setting: Str | adds: Bool {
+  ann      | "User ann"                | "user"       | false
+  bob      | "User bob"                | "user"       | false
+  port     | "Port 2"                  | "port"       | false
+  jump     | "ProxyJump gate"          | "proxy"      | false
+  command  | "ProxyCommand gate"       | "proxy"      | false
+  key_a    | "IdentityFile a"          | "key"        | true
+  key_b    | "IdentityFile b"          | "key"        | true
+  forward  | "DynamicForward 1"        | "forward"    | true
+  clear    | "ClearAllForwardings yes" | "clear"      | false
+  no_clear | "ClearAllForwardings no"  | "clear"      | false
 }
 
 type Lines = List<Line> where it.size <= 4
@@ -115,7 +118,10 @@ fn model_row(row: Numbered, lines: [Numbered]) -> Text {
     other.line.setting == row.line.setting
   })[0]
 
-  effect = if first == row {
+  clearing = lines.first_where(other => other.line.setting == "clear")
+  effect = if first == row and row.line is :forward and clearing is some(by) and by.line is :clear {
+    "cleared by line {by.number}"
+  } else if first == row {
     if row.line.adds { "adds" } else { "wins" }
   } else if first.line == row.line {
     "repeats line {first.number}"
@@ -161,11 +167,19 @@ fn check_revision(top: Lines, sections: [Section], wide: Glob?, lines: Lines) {
   var kept = List<Word>()
   for name in others { kept.push(name.text.bytes) }
   everyone = audience.gather(config.parse(text), recommended.block, [], kept)
-  outcome = revision.revise(text, recommended, everyone) catch revision.Conflict(_) {
-    expect safe_files.is_empty()
+  is_cleared =
+    wanted.has(:forward) and servers.any(name => model([advice] + before, name).has(:clear))
+  outcome = revision.revise(text, recommended, everyone) catch e {
+    match e {
+      revision.Conflict(_) => expect safe_files.is_empty() and not is_cleared
+      revision.Cleared(_) => expect is_cleared
+      config.ParseError(mistake) => fail mistake
+    }
+
     return
   }
 
+  expect not is_cleared
   revised = outcome?.text else text.bytes
   for name in others { expect actual(revised, name) == model(before, name) }
   for name in servers {

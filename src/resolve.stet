@@ -197,6 +197,54 @@ proof fn slots_keep_the_right_values(lines: [Setting], name: Text) {
   }
 }
 
+pub const clearing_slot = Slot { name: "ClearAllForwardings", entry: [] }
+
+// Returns the number of the line that clears a host's forwards, given its winners.
+pub fn clearing_line(found: Map<Slot, Setting>) -> Int? {
+  winner = try found.get(clearing_slot)
+  if is_yes(winner.value) { winner.line } else { none }
+}
+
+// The spec's rules agree on which ClearAllForwardings wins.
+pub proof fn one_line_decides_clearing(blocks: [Block], host: Host) {
+  spec lines = matching_lines(blocks, host)
+  spec in_effect = values_in_effect(blocks, host, "ClearAllForwardings")
+  claim match first_match(blocks, host, clearing_slot) {
+    none => in_effect.is_empty() and cleared_by(lines) is none
+    some(winner) => in_effect == [winner.value]
+      and cleared_by(lines) == if is_yes(winner.value) { winner.line } else { none }
+  }
+
+  first_match_is_first_line(blocks, host, clearing_slot)
+  first_clearing_line(lines)
+}
+
+proof fn first_clearing_line(lines: [Setting]) {
+  claim first_in(lines, clearing_slot)
+    == lines.first_where(setting => setting.value.keyword == "ClearAllForwardings")
+  claim values_of(lines, "ClearAllForwardings").first() == first_in(lines, clearing_slot)?.value
+
+  if not lines.is_empty() { first_clearing_line(lines[..lines.size - 1]) }
+}
+
+proof fn first_match_is_first_line(blocks: [Block], host: Host, slot: Slot) {
+  claim first_match(blocks, host, slot) == first_in(matching_lines(blocks, host), slot)
+
+  if not blocks.is_empty() {
+    first_match_is_first_line(blocks[..blocks.size - 1], host, slot)
+  }
+}
+
+// Returns the effective settings, in which a cleared forward counts as absent.
+pub fn after_clearing(blocks: [Block], host: Host) -> Effective {
+  var settings = effective(blocks, host)
+  if clearing_line(winners(blocks, host)) is not none {
+    settings.retain((name, _) => not keywords.is_forward(name))
+  }
+
+  settings
+}
+
 // A setting that isn't set has no values.
 pub data Change { name: Text, before: List<Value>, after: List<Value> }
 

@@ -13,12 +13,20 @@ import ./values
 // There's no safe place, since the block would change these settings of another host.
 pub data Conflict { host: Word, changes: List<Change> }
 
+// The recommended forwards would be cleared for this name of the server, by a line of the
+// recommendation or else of the member's file.
+pub data Cleared { host: Word, line: Int, is_recommended: Bool }
+
 // Returns the revised file, or none if the server has the recommended settings already.
 pub fn revise(text: [u8], recommended: Recommendation, audience: Audience) -> Spliced? {
   claim if succeeds { is_right(result, text, recommended, audience) }
 
   blocks = config.parse(text)
-  if audience.servers.all(server => has_all(blocks, recommended.block, server)) { return none }
+  if cleared_forwards(blocks, recommended.block, audience.servers) is some(cleared) { fail cleared }
+  if audience.servers.all(server => has_all(blocks, recommended.block, server)) {
+    proof clearing_is_foreseen(blocks, blocks, recommended.block, audience.servers)
+    return none
+  }
 
   // Above the first block that matches the server is where a reader would look, and it has the
   // recommended key tried first. The lower the block goes, the less it can do to other hosts, so if
@@ -66,8 +74,12 @@ pub spec fn is_right(
 }
 
 spec fn gets_forwards(blocks: [Block], recommended: Block, servers: [Host]) -> Bool {
-  recommended.settings.all(setting => not keywords.is_forward(setting.value.keyword))
+  has_no_forward(recommended)
     or servers.all(server => resolve.cleared_by(resolve.matching_lines(blocks, server)) is none)
+}
+
+spec fn has_no_forward(block: Block) -> Bool {
+  block.settings.all(setting => not keywords.is_forward(setting.value.keyword))
 }
 
 spec fn is_safe(before: [Block], after: [Block], recommended: Block, audience: Audience) -> Bool {
@@ -128,6 +140,56 @@ fn has_all(blocks: [Block], recommended: Block, host: Host) -> Bool {
   current = resolve.winners(blocks, host)
   resolve.winners([recommended], host)
     .all((slot, wanted) => current.get(slot)?.value == wanted.value)
+}
+
+fn cleared_forwards(blocks: [Block], recommended: Block, servers: [Host]) -> Cleared? {
+  claim (result is none) == would_get_forwards(blocks, recommended, servers)
+
+  if not recommended.settings.any(line => keywords.is_forward(line.value.keyword)) { return none }
+  alone = [recommended]
+  for server in servers {
+    wanted = resolve.winners(alone, server)
+    is_recommended = wanted.has(resolve.clearing_slot)
+    deciding = if is_recommended { wanted } else { resolve.winners(blocks, server) }
+    if resolve.clearing_line(deciding) is some(line) {
+      return Cleared { host: server.name, line, is_recommended }
+    }
+  }
+
+  none
+}
+
+spec fn would_get_forwards(before: [Block], recommended: Block, servers: [Host]) -> Bool {
+  has_no_forward(recommended) or servers.all(server => not would_clear(before, recommended, server))
+}
+
+// Wherever the block goes, its own ClearAllForwardings wins, or the file's if it has none.
+spec fn would_clear(before: [Block], recommended: Block, host: Host) -> Bool {
+  slot = resolve.clearing_slot
+  winner =
+    resolve.first_match([recommended], host, slot) else resolve.first_match(before, host, slot)
+  winner is some(line) and values.is_yes(line.value)
+}
+
+// So one look at the old file is enough, whether it's left alone or revised safely.
+proof fn clearing_is_foreseen(
+  before: [Block],
+  after: [Block],
+  recommended: Block,
+  servers: [Host],
+) {
+  require would_get_forwards(before, recommended, servers) and all_have(after, recommended, servers)
+  require after == before or servers.all(server => gets_just(before, after, recommended, server))
+  claim gets_forwards(after, recommended, servers)
+
+  prove every server in servers {
+    (resolve.cleared_by(resolve.matching_lines(after, server)) is not none)
+      == would_clear(before, recommended, server)
+  } by {
+    resolve.one_line_decides_clearing(before, server)
+    resolve.one_line_decides_clearing(after, server)
+    resolve.one_line_decides_clearing([recommended], server)
+  }
 }
 
 // Returns the index of the first block that would override the recommendation from above it, or the
