@@ -308,6 +308,19 @@ test "explain says which line clears a forward" with scenarios {
   })
 }
 
+test "a recommended IgnoreUnknown is refused, wherever it is" with scenarios {
+  with_tool(() => {
+    file = "Host *\n  IgnoreUnknown UseKeychain\n  UseKeychain yes\n  User ann\n"
+    (block, line) = each(
+      ("Host tilde.club\n  IgnoreUnknown WarnWeakCrypto\n  User newbie\n", 2),
+      ("Host tilde.club\n  UseKeychain yes\n  ignoreunknown=UseKeychain\n", 3),
+      ("IgnoreUnknown UseKeychain\nHost tilde.club\n  UseKeychain yes\n", 1),
+    )
+    expect insert_into(file, block)
+      == failed(2, "recommended, line {line}: IgnoreUnknown belongs at the top of your own file")
+  })
+}
+
 test "insert warns of a line that some ssh can't read" with scenarios {
   with_tool(() => {
     (line, doubt) = each(
