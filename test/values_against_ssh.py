@@ -95,6 +95,7 @@ def damaged(line):
 
 
 OTHER = "127.0.0.1"  # With CanonicalizePermittedCNAMEs, even ssh -G would look a name up.
+SERVER = "127.0.0.2"
 
 
 def run_on(text, command, given=""):
@@ -137,6 +138,19 @@ def effect_on_other(own, recommended):
     return "spared" if other_settings(result.stdout) == other_settings(text) else "changed"
 
 
+def breaks_own_file(text, line):
+    """Whether ssh stops for the server after the insertion, though it can read either part alone."""
+    block = f"Host {SERVER}\n  {line}\n"
+    result = insert(text, block)
+    assert result.returncode == 0, result
+    can_read = [
+        run_on(each, lambda file: ["ssh", "-G", "-F", file, SERVER]).returncode == 0
+        for each in (text, block, result.stdout)
+    ]
+    assert can_read[0], text
+    return can_read[1] and not can_read[2]
+
+
 random.seed(int(os.environ.get("SEED", 1)))
 lines = GOOD_LINES + PAST_LIMITS + [damaged(line) for line in GOOD_LINES * 6]
 lines += [f"{keyword} {value}" for keyword in KEYWORDS for value in ANYWHERE]
@@ -149,6 +163,17 @@ assert not doubted, doubted
 
 fatal = [line for line, outcome in outcomes.items() if outcome == "fatal"]
 assert not fatal, f"{len(fatal)} accepted lines stop ssh for every host: {fatal[:20]}"
+
+# The member's file has a line that this ssh can only read because of another.
+KEYCHAIN = "IgnoreUnknown UseKeychain\nUseKeychain yes\n"
+one_per_keyword = {line.split()[0]: line for line, outcome in outcomes.items() if outcome == "fine"}
+assert len(one_per_keyword) >= 80, len(one_per_keyword)
+breaking = [
+    (heading, line)
+    for heading in ("", "Host *\n") for line in one_per_keyword.values()
+    if breaks_own_file(heading + KEYCHAIN, line)
+]
+assert not breaking, f"{len(breaking)} accepted lines make ssh reject the member's own: {breaking}"
 
 # Another host has its own line for a keyword, and the recommended block's wildcard covers it.
 pairs = [
