@@ -5,7 +5,6 @@
 - **Should a line that only some ssh can read be refused?** A keyword newer than OpenSSH 9.2, an algorithm's name or an unset `${VARIABLE}` may stop ssh for every host. It's inserted with a warning, since refusing it would fail those whose ssh can read it. To be sure, the program would have to run `ssh -G`.
 - **Should a recommendation beat the member's own block for that server?** It does, and the differences show each value that it replaces.
 - **Should the first value win even where OpenSSH 9.2 lets a later line through?** The spec says always, and the program follows it. But ssh takes the last `StreamLocalBindMask`, and takes it and `SyslogFacility` from blocks that don't match. It also lets a later line add a time to `RekeyLimit`, add a socket to `ForwardAgent`, or replace `none` in `ConnectTimeout`, `ForwardX11Timeout` or `ServerAliveInterval`. For those seven, `explain` can differ from ssh. `insert` refuses the first two and a time of `none`, and counts the rest as a change to another host. The server may still get the member's own rekey time or agent socket from below the new block.
-- **Should settings that act on other settings be followed?** Only `ClearAllForwardings` is. A recommended `IgnoreUnknown` replaces the member's, after which ssh refuses the server for a keyword such as `UseKeychain`.
 
 ## Rules that must always hold
 1. For a single-valued setting, the first block that matches my host and sets it wins.

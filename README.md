@@ -84,7 +84,8 @@ Patterns are matched by glibc's fnmatch, so `[0-9]` works here but not in OpenSS
 A recommendation is one Host block. As one bad line stops ssh for every host, it's refused for an
 unknown keyword, a value that ssh can't read, or a control character. It's also refused for a
 no-break space or other unseen character in a name or a value, and for `StreamLocalBindMask` or
-`SyslogFacility`, which OpenSSH 9.2 applies to every host.
+`SyslogFacility`, which OpenSSH 9.2 applies to every host. `IgnoreUnknown` is refused too, since it
+would shut out your own. It belongs at the top of your file.
 
 The program doesn't know which ssh you have, and goes by Debian's OpenSSH 9.2. A newer keyword, a
 list of algorithms or a `${VARIABLE}` that your ssh might not be able to read gets a warning.

@@ -31,6 +31,13 @@ pub fn parse(text: [u8]) -> Recommendation {
   claim if succeeds { result.is_read_from(text) }
 
   blocks = config.parse(text)
+
+  // ssh takes only the first list, so this one would shut out the member's own.
+  settings = blocks.flat_map(block => block.settings)
+  if settings.first_where(setting => setting.value.keyword == "IgnoreUnknown") is some(list) {
+    fail ParseError { line: list.line, reason: "IgnoreUnknown belongs at the top of your own file" }
+  }
+
   block = blocks.first() else fail ParseError { line: 1, reason: "there's no Host block" }
   if block.is_preamble() {
     fail ParseError { line: block.line, reason: "a recommendation has to start with a Host line" }

@@ -140,12 +140,13 @@ def is_accepted(line):
 
 # A recommended line is accepted just if ssh takes it, and keeps it from other hosts.
 FOR_EVERY_HOST = ["StreamLocalBindMask", "SyslogFacility"]  # in OpenSSH 9.2
+REFUSED = FOR_EVERY_HOST + ["IgnoreUnknown"]  # That one would shut out the member's own.
 for keyword in known:
     one, two = VALUES[keyword]
     lines = [f"{keyword} {value}" for value in (one, two)]
     leaks = any(ssh_settings("#", "Host other", line) != ssh_settings("#") for line in lines)
     assert keyword in FOR_EVERY_HOST or not leaks, f"{keyword} reaches other hosts"
-    assert is_accepted(lines[0]) == (keyword not in FOR_EVERY_HOST), lines[0]
+    assert is_accepted(lines[0]) == (keyword not in REFUSED), lines[0]
 
     if keyword in FLAGS.split():
         lines = [f"{keyword} {answer}" for answer in ("YES", "true", "False", "maybe")]
@@ -155,5 +156,5 @@ for keyword in known:
     for line in lines:
         if ssh(line).returncode != 0:
             assert not is_accepted(line), f"{line} would stop ssh for every host"
-        elif keyword not in FOR_EVERY_HOST + ["ProxyJump"]:  # ssh lets a jump host have spaces.
+        elif keyword not in REFUSED + ["ProxyJump"]:  # ssh lets a jump host have spaces.
             assert is_accepted(line), line
