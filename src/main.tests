@@ -321,6 +321,14 @@ test "a recommended IgnoreUnknown is refused, wherever it is" with scenarios {
   })
 }
 
+test "a name that was saved as Latin-1 is refused" with scenarios {
+  with_tool(() => {
+    block = "Host tilde.club_\n  User newbie\n".bytes.replace("_", [0xa0])
+    expect run_command("insert config -", input: block)
+      == failed(2, "standard input, line 1: the line isn't valid UTF-8, so type it afresh")
+  })
+}
+
 test "insert warns of a line that some ssh can't read" with scenarios {
   with_tool(() => {
     (line, doubt) = each(
