@@ -27,8 +27,15 @@ spec fn without_cr(line: [u8]) -> [u8] {
   if line.last() == '\r' { line[..line.size - 1] } else { line }
 }
 
+// Whether every name and value is UTF-8, so that the member is shown just what ssh will read.
+spec fn is_all_text(block: Block) -> Bool {
+  block.patterns.all(pattern => pattern.glob.utf8() is not none)
+    and block.settings.all(setting => setting.value.words.all(word => word.utf8() is not none))
+}
+
 pub fn parse(text: [u8]) -> Recommendation {
   claim if succeeds { result.is_read_from(text) }
+  claim if succeeds { is_all_text(result.block) }
 
   blocks = config.parse(text)
 
@@ -243,4 +250,27 @@ test "nor can any other of Unicode's spaces and format characters, wherever it i
   }
 
   for letter in ["ë", "e\u{308}", "ж", "猫"] { _ = parse(block.replace("_", letter)) }
+}
+
+test "bytes that aren't UTF-8 are refused in any name or value, and kept in a comment" {
+  // Besides each Latin-1 byte, these are cut short, too long, a surrogate and past Unicode's end.
+  var strays: List<List<u8>> = [
+    [0xe2, 0x80],
+    [0xc0, 0xa0],
+    [0xed, 0xa0, 0x80],
+    [0xf4, 0x90, 0x80, 0x80],
+  ]
+  for byte in 0x80..=0xff { strays.push([u8(byte)]) }
+  (block, line) = each(
+    ("Host a _b\nPort 1", 1),
+    ("#\nHost a !b_\nPort 1", 2),
+    ("Host a\nPort 1\nSendEnv A 'B_C'", 3),
+    ("Host a\nLocalCommand ls #_", 2),
+  )
+  for stray in strays {
+    expect parse(block.bytes.replace("_", stray)) fails ParseError { line: refused, .. }
+      and refused == line
+    commented = "#_\nHost a #_\nUser ann #_".bytes.replace("_", stray)
+    expect parse(commented).lines.join("\n") == commented
+  }
 }
