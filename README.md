@@ -82,10 +82,11 @@ It reads Host lines, settings (`Key value` or `Key=value`, with quotes) and comm
 Patterns are matched by glibc's fnmatch, so `[0-9]` works here but not in OpenSSH, and gets a warning.
 
 A recommendation is one Host block. As one bad line stops ssh for every host, it's refused for an
-unknown keyword, a value that ssh can't read, or a control character. It's also refused for a
-no-break space or other unseen character in a name or a value, and for `StreamLocalBindMask` or
-`SyslogFacility`, which OpenSSH 9.2 applies to every host. `IgnoreUnknown` is refused too, since it
-would shut out your own. It belongs at the top of your file.
+unknown keyword, a value that ssh can't read, or a control character. It's also refused for:
+- A name or a value that isn't valid UTF-8, or has a no-break space or other unseen character.
+  Comments and your own file may have those.
+- `StreamLocalBindMask` or `SyslogFacility`, which OpenSSH 9.2 applies to every host.
+- `IgnoreUnknown`, which would shut out your own. It belongs at the top of your file.
 
 The program doesn't know which ssh you have, and goes by Debian's OpenSSH 9.2. A newer keyword, a
 list of algorithms or a `${VARIABLE}` that your ssh might not be able to read gets a warning.
@@ -109,6 +110,7 @@ list of algorithms or a `${VARIABLE}` that your ssh might not be able to read ge
 - What `insert` writes to standard output is that revision, once, or your file unchanged just when
   the server has every recommended value already. The program opens no file for writing.
 - In the file that `insert` prints, no recommended forward is cleared for any of the server's names.
+- Every name and value of a recommendation that's accepted is valid UTF-8.
 
 **Checked on every run,** by reading the revised file afresh, with a proof that the check is right
 and that no revision is printed without it:

@@ -101,7 +101,14 @@ fn mistake(value: Value, line: [u8]) -> Text? {
 }
 
 // ssh takes a no-break space or the like as part of a word, which then isn't what it looks like.
+// In a file that was saved as Latin-1, it's a byte that isn't UTF-8.
 fn unseen_character(words: [Word]) -> Text? {
+  claim if result is none { words.all(word => word.utf8() is not none) }
+
+  if words.any(word => word.utf8() is none) {
+    return "the line isn't valid UTF-8, so type it afresh"
+  }
+
   unseen = try words.flat_map(word => word.utf8_lossy().char_list()).first_where(is_unseen)
   "the line has an unseen character, U+{Int(unseen).hex(4).upper_ascii()}, so type it afresh"
 }
