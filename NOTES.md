@@ -1,10 +1,7 @@
 # Notes
 
 ## Open questions
-- **Should `[…]` in a pattern be a set of characters?** It is to fnmatch, which the spec asks for, but OpenSSH takes the brackets literally. The program follows fnmatch, and warns of each such pattern. So with `Host web[12]` in the file, a wildcard recommendation can pass the check and still change `web1` in OpenSSH.
-- **Should a line that only some ssh can read be refused?** A keyword newer than OpenSSH 9.2, an algorithm's name or an unset `${VARIABLE}` may stop ssh for every host. It's inserted with a warning, since refusing it would fail those whose ssh can read it. To be sure, the program would have to run `ssh -G`.
-- **Should a recommendation beat the member's own block for that server?** It does, and the differences show each value that it replaces.
-- **Should the first value win even where OpenSSH 9.2 lets a later line through?** The spec says always, and the program follows it. But ssh takes the last `StreamLocalBindMask`, and takes it and `SyslogFacility` from blocks that don't match. It also lets a later line add a time to `RekeyLimit`, add a socket to `ForwardAgent`, or replace `none` in `ConnectTimeout`, `ForwardX11Timeout` or `ServerAliveInterval`. For those seven, `explain` can differ from ssh. `insert` refuses the first two and a time of `none`, and counts the rest as a change to another host. The server may still get the member's own rekey time or agent socket from below the new block.
+- **Should there be a message when standard error is the member's file?** It would be written to that file, which rule 6 forbids. So after `2>> config` or `> config 2>&1`, the only sign is exit code 2. `--help` and a mistake in the command line still get written, since they come before the program knows which file is the member's.
 
 ## Rules that must always hold
 1. For a single-valued setting, the first block that matches my host and sets it wins.
@@ -26,7 +23,7 @@
 - A repeat of an accumulated value adds nothing. A `SendEnv` line is one value, so `SendEnv A` isn't a repeat of `SendEnv A B`. For another host, a new order of its keys is a change.
 - A comment that starts at the margin just above a Host line stays with that line. New lines end as the file's first line does, and a last line with no ending gets one if the block goes after it.
 - If the server has every recommended value already, the file is printed unchanged, even if the block's wildcards would cover more hosts.
+- A recommendation beats the member's own block for that server, and the differences show each value that it replaces.
 - A copy of the block that the member pasted earlier is left where it is.
 - A host's name on the command line can't have `user@`.
-- If standard error is the member's file, the exit code is 2 and there's no message, which would be written to it. `--help` and a mistake in the command line are printed before the program knows which file that is.
 - Another host's forwards are compared even if they're cleared, so giving it one more is a change.

@@ -53,8 +53,8 @@ new one, as in `ssh -G -F config.new tilde.club`, and then move it into place. T
 overwrite your file.
 
 **Don't redirect onto the file itself,** since `>` empties it before `untangle` starts. If either
-output is your file, by any name or link, both commands write nothing to it and exit with 2. That
-can't bring back what the shell emptied.
+output is your file, by any name or link, both commands write nothing to it and exit with 2, with
+no message if it's standard error. That can't bring back what the shell emptied.
 
 The block goes above the first one that matches the server, or lower if that spares another host,
 or last if none matches. If settings above your first Host line would override it, it goes above
@@ -80,6 +80,7 @@ use, and 3 if output was lost.
 It reads Host lines, settings (`Key value` or `Key=value`, with quotes) and comments. It refuses
 `Match`, `Include`, `SendEnv -NAME` and turning on `CanonicalizeHostname`, which change what applies.
 Patterns are matched by glibc's fnmatch, so `[0-9]` works here but not in OpenSSH, and gets a warning.
+With `Host web[12]` in your file, a wildcard can pass the check and still change `web1` in OpenSSH.
 
 A recommendation is one Host block. As one bad line stops ssh for every host, it's refused for an
 unknown keyword, a value that ssh can't read, or a control character. It's also refused for:
@@ -90,6 +91,18 @@ unknown keyword, a value that ssh can't read, or a control character. It's also 
 
 The program doesn't know which ssh you have, and goes by Debian's OpenSSH 9.2. A newer keyword, a
 list of algorithms or a `${VARIABLE}` that your ssh might not be able to read gets a warning.
+
+## Where ssh differs
+**The first value wins here even where OpenSSH 9.2 bends that.** ssh takes the last
+`StreamLocalBindMask`, and takes it and `SyslogFacility` from blocks that don't match. It also lets
+a later line add a time to `RekeyLimit`, add a socket to `ForwardAgent`, or replace `none` in
+`ConnectTimeout`, `ForwardX11Timeout` or `ServerAliveInterval`. For those seven, `explain` can
+differ from ssh. `insert` refuses the first two and a time of `none`, and counts the rest as a
+change to another host. The server may still get your own rekey time or agent socket from below the
+new block.
+
+**No setting is followed through to those that it acts on,** except from `ClearAllForwardings` to
+the three kinds of forward. For example, ssh also has it turn off `Tunnel`, and that isn't shown.
 
 ## How sure it is
 **Proved,** given how each line splits into words, the lists of keywords, and what fnmatch reports:
@@ -136,4 +149,4 @@ and that no revision is printed without it:
 The tests compare the program with a plain model and with `ssh -G` on generated files, and ask
 `ssh -G` about each keyword, with good and damaged values. Those that need ssh are skipped if it
 isn't installed. The proofs are about the spec's rules, and OpenSSH 9.2 departs from them for some
-values of seven settings, which NOTES.md lists. That `insert` allows for those is only tested.
+values of the seven settings above. That `insert` allows for those is only tested.
