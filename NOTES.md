@@ -1,17 +1,19 @@
 # Notes
 
 ## Open questions
-- **Should there be a message when standard error is the member's file?** It would be written to that file, which rule 6 forbids. So after `2>> config` or `> config 2>&1`, the only sign is exit code 2. `--help` and a mistake in the command line still get written, since they come before the program knows which file is the member's.
+- **Should an Include's path be matched just as ssh matches it?** It's matched like a Host pattern, by glibc's fnmatch, so a backslash is an ordinary character and `[^a]` means `[!a]`. To OpenSSH 9.2, a backslash escapes the next character and `[^a]` is `^` or `a`. With either in a path, the two may read different files.
+- **Should a folder that can't be searched be skipped?** ssh passes over one in silence. Here it exits with 2, like a file that can't be read, since it might hide a host that rule 5 protects. A link that leads round in a circle does the same.
 
 ## Rules that must always hold
 1. For a single-valued setting, the first block that matches my host and sets it wins.
-2. A setting that accumulates gets the value of every matching block, in the file's order.
+2. A setting that accumulates gets the value of every matching block, in the order that they're read.
 3. A block never applies to a host that one of its `!` patterns matches.
 4. After a revision, the server really gets every recommended setting, and keeps each setting that the recommendation doesn't replace or clear.
-5. Apart from the server, a revision leaves the settings of every listed host and jump host exactly as they were.
-6. My comments and all my other lines survive byte for byte, and nothing is ever written to my file.
+5. Apart from the server, a revision leaves the settings of every host that any of my files lists or jumps through exactly as they were.
+6. My comments and all my other lines survive byte for byte, and nothing is ever written to my file or to one that it includes, apart from `--help` and mistakes found before that file is known.
 7. A revision adds only the lines that I pasted, blank lines, and a `Host *` line if the settings at the top need one.
 8. When `insert` succeeds, no recommended forward is cleared for the server.
+9. An included line applies to a host just when its own block does, and so does the block of every Include that leads to it.
 
 ## Other rules
 - Patterns are case-sensitive, a `?` is one byte, and a backslash in a pattern is an ordinary character. A line with only `!` patterns matches nobody.
@@ -27,3 +29,7 @@
 - A copy of the block that the member pasted earlier is left where it is.
 - A host's name on the command line can't have `user@`.
 - Another host's forwards are compared even if they're cleared, so giving it one more is a change.
+- In an Include's path, only a leading `~` is special, and `~` alone is the home folder. An empty `$HOME` counts as unset. Wildcards in `$HOME` or `--ssh-dir` are ordinary characters.
+- A `[` that isn't closed isn't a wildcard in a path. As in ssh, `.*` matches the folders `.` and `..` too.
+- An Include is followed, and its mistakes are refused, even in a block that can't apply. One that brings no file doesn't go deeper.
+- A line in a file that's included twice gets each of its warnings once.
