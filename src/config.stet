@@ -7,13 +7,23 @@ pub data Pattern { glob: Word, is_negated: Bool }
 // What a line says, whichever way it's spelled or quoted.
 pub data Value { keyword: Text, words: List<Word> }
 
-pub data Setting { value: Value, line: Int }
+// Here and below, `file` is an included file's name, or none for the file that was given.
+pub data Place { file: Text?, line: Int }
+
+pub data Setting { value: Value, line: Int, file: Text? = none }
 
 // Settings above the first Host line make a block too. It has no patterns, and `line` is that of
 // its first setting.
-pub data Block { patterns: List<Pattern>, line: Int, settings: List<Setting> = [] }
+pub data Block {
+  patterns: List<Pattern>,
+  line: Int,
+  file: Text? = none,
+  settings: List<Setting> = [],
+}
 
-pub data ParseError { line: Int, reason: Text }
+pub data ParseError { line: Int, file: Text? = none, reason: Text }
+
+pub fn Setting.place(self) -> Place { Place { file: @file, line: @line } }
 
 pub fn Block.is_preamble(self) -> Bool { @patterns.is_empty() }
 
@@ -64,12 +74,17 @@ spec fn is_setting_line(lines: [[u8]], setting: Setting) -> Bool {
     and setting.value == value_of(directive)
 }
 
-pub fn parse(text: [u8]) -> List<Block> {
+spec fn is_in_file(block: Block, file: Text?) -> Bool {
+  block.file == file and block.settings.all(setting => setting.file == file)
+}
+
+pub fn parse(text: [u8], file: Text? = none) -> List<Block> {
   // No line is lost, repeated or moved to another block, and each keeps its number.
   claim if succeeds { line_numbers(result) == directive_numbers(text.parts('\n')) }
   claim if succeeds { result.all(block => is_read_from(block, text.parts('\n'))) }
 
   claim if succeeds { line_numbers(result).all_distinct(number => number) }
+  claim if succeeds { result.all(block => is_in_file(block, file)) }
 
   // Only the first block can be without a Host line.
   claim if succeeds {
@@ -85,19 +100,22 @@ pub fn parse(text: [u8]) -> List<Block> {
     invariant every at in 1..blocks.size { not blocks[at].is_preamble() }
 
     line += 1
-    parsed = syntax.parse_line(content) catch e { fail ParseError { line, reason: e.message } }
+    parsed = syntax.parse_line(content) catch e {
+      fail ParseError { line, file, reason: e.message }
+    }
+
     directive = parsed else continue
     if directive.keyword.equals_no_case_ascii("Host") {
-      blocks.push(Block { patterns: directive.words.map(parse_pattern), line })
+      blocks.push(Block { patterns: directive.words.map(parse_pattern), line, file })
       continue
     }
 
     value = value_of(directive)
     if unsupported_feature(value) is some(feature) {
-      fail ParseError { line, reason: "{feature} isn't supported" }
+      fail ParseError { line, file, reason: "{feature} isn't supported" }
     }
 
-    add_to_last(edit blocks, Setting { value, line })
+    add_to_last(edit blocks, Setting { value, line, file })
   }
 
   blocks
@@ -106,7 +124,10 @@ pub fn parse(text: [u8]) -> List<Block> {
 fn add_to_last(edit blocks: List<Block>, setting: Setting) {
   claim line_numbers(blocks) == line_numbers(old blocks) + [setting.line]
 
-  if blocks.is_empty() { blocks.push(Block { patterns: [], line: setting.line }) }
+  if blocks.is_empty() {
+    blocks.push(Block { patterns: [], line: setting.line, file: setting.file })
+  }
+
   blocks[blocks.size - 1].settings.push(setting)
 }
 

@@ -33,5 +33,9 @@ test "CanonicalizeHostname may only be turned off" {
 }
 
 test "a mistake is reported with its line" {
-  expect parse("\n\nHost\n") fails ParseError { line: 3, reason: "the keyword has no value" }
+  expect parse("\n\nHost\n") fails ParseError {
+    line: 3,
+    file: none,
+    reason: "the keyword has no value",
+  }
 }

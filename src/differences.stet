@@ -54,7 +54,7 @@ pub fn refusal(conflict: Conflict) -> Text {
 }
 
 pub fn cleared_refusal(cleared: Cleared, file_name: Str) -> Text {
-  "{file_name}, line {cleared.line}: "
+  "{cleared.place.file else file_name}, line {cleared.place.line}: "
     + "ClearAllForwardings would clear the recommended forwards for {display.text(cleared.host)}.\n"
     + "To keep them, set ClearAllForwardings no in the recommended block."
 }

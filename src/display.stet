@@ -1,6 +1,6 @@
 // Writes parts of a configuration for a person to read, with nothing that a terminal would act on.
 import printf
-import ./config { Block, Value }
+import ./config { Block, Place, Value }
 import ./keywords
 import ./syntax { Word }
 
@@ -19,6 +19,10 @@ fn word(bytes: Word) -> Text {
 pub fn arguments(value: Value) -> Text {
   is_command = keywords.is_command(value.keyword)
   value.words.map(each => if is_command { text(each) } else { word(each) }).join(" ")
+}
+
+pub fn place(at: Place) -> Text {
+  if at.file is some(name) { "{name}:{at.line}" } else { "{at.line}" }
 }
 
 pub fn heading(block: Block) -> Text {

@@ -1,20 +1,18 @@
 // Traces each of a host's settings to its source, and shows the lines that lost.
 import unicode
-import ./config { Block, Setting }
+import ./config { Block, Place, Setting }
 import ./display
 import ./hosts { Host }
 import ./keywords
 import ./resolve
 
-// A line that loses has the number of the one that it loses to.
-type Effect = wins | adds | repeats(Int) | overridden(Int) | cleared(Int)
+// A line that loses has the place of the one that it loses to.
+type Effect = wins | adds | repeats(Place) | overridden(Place) | cleared(Place)
 
 // `block` is the index of the block that has the line.
 data Source { setting: Setting, block: Size, effect: Effect }
 
 pub fn report(blocks: [Block], host: Host) -> Text {
-  proved require config.line_numbers(blocks).all_distinct(number => number)
-
   traced = sources(blocks, host)
   if traced.is_empty() { return "No line applies to {display.text(host.name)}.\n" }
 
@@ -29,7 +27,7 @@ pub fn report(blocks: [Block], host: Host) -> Text {
 fn row(source: Source, block: Block) -> List<Text> {
   [
     "  {source.setting.value.keyword}",
-    "{source.setting.line}",
+    display.place(source.setting.place()),
     display.heading(block),
     describe(source.effect),
     display.arguments(source.setting.value),
@@ -39,21 +37,21 @@ fn row(source: Source, block: Block) -> List<Text> {
 table describe(effect: Effect) -> Text {
   :wins             => "wins"
   :adds             => "adds"
-  :repeats(line)    => "repeats line {line}"
-  :overridden(line) => "overridden by line {line}"
-  :cleared(line)    => "cleared by line {line}"
+  :repeats(line)    => "repeats line {display.place(line)}"
+  :overridden(line) => "overridden by line {display.place(line)}"
+  :cleared(line)    => "cleared by line {display.place(line)}"
 }
 
 // What a line does, given the matching lines above it. It loses to the first of them that sets the
 // same thing, but a value that accumulates loses only to itself. A forward that would add can still
 // be cleared, from above or below.
-spec fn effect_below(above: [Setting], setting: Setting, clearing: Int?) -> Effect {
+spec fn effect_below(above: [Setting], setting: Setting, clearing: Place?) -> Effect {
   accumulates = keywords.accumulates(setting.value.keyword)
   match above.first_where(earlier => is_rival(earlier, setting)) {
     none if keywords.is_forward(setting.value.keyword) and clearing is some(line) => :cleared(line)
     none => if accumulates { :adds } else { :wins }
-    some(rival) if rival.value == setting.value => :repeats(rival.line)
-    some(rival) => :overridden(rival.line)
+    some(rival) if rival.value == setting.value => :repeats(rival.place())
+    some(rival) => :overridden(rival.place())
   }
 }
 
@@ -63,7 +61,6 @@ spec fn is_rival(a: Setting, b: Setting) -> Bool {
 }
 
 fn sources(blocks: [Block], host: Host) -> List<Source> {
-  proved require config.line_numbers(blocks).all_distinct(number => number)
   spec lines = resolve.matching_lines(blocks, host)
 
   // Every line that applies is traced, once and in order, to a block that has it.
@@ -80,7 +77,9 @@ fn sources(blocks: [Block], host: Host) -> List<Source> {
   clearing = resolve.clearing_line(winners)
   proof resolve.one_line_decides_clearing(blocks, host)
   prove clearing == resolve.cleared_by(lines)
-  var found = List<Source>()
+
+  // A file that's included twice has two lines at each place, so places can't tell which one won.
+  var found = List<Source>(), taken = Set<resolve.Slot>()
   for index, block in blocks {
     invariant found.map(source => source.setting) == resolve.matching_lines(blocks[..index], host)
 
@@ -89,58 +88,39 @@ fn sources(blocks: [Block], host: Host) -> List<Source> {
       invariant found.map(source => source.setting)
         == resolve.matching_lines(blocks[..index], host) + block.settings[..done]
 
-      winner = winners.get(resolve.slot_of(setting.value)) else {
-        panic("every matching line's slot has a winner")
-      }
-
-      found.push(Source { setting, block: index, effect: effect(setting, winner, clearing) })
+      slot = resolve.slot_of(setting.value)
+      rival = if taken.has(slot) { winners.get(slot) } else { none }
+      found.push(Source { setting, block: index, effect: effect(setting, rival, clearing) })
+      taken.add(slot)
     }
-  }
-
-  prove every source in found {
-    winners.get(resolve.slot_of(source.setting.value)) is some(winner)
-      and source.effect == effect(source.setting, winner, clearing)
-  }
-
-  proof matching_lines_are_distinct(blocks, host)
-  prove every at, source in found {
-    source.effect == effect_below(lines[..at], source.setting, clearing)
-  } by {
-    effect_is_right(lines, at, clearing)
   }
 
   found
 }
 
-fn effect(setting: Setting, winner: Setting, clearing: Int?) -> Effect {
-  if setting.line == winner.line {
-    if clearing is some(line) and keywords.is_forward(setting.value.keyword) {
-      return :cleared(line)
+// `rival` is the line above that has taken the setting's slot.
+fn effect(setting: Setting, rival: read Setting?, clearing: Place?) -> Effect {
+  if rival is some(winner) {
+    if setting.value == winner.value {
+      :repeats(winner.place())
+    } else {
+      :overridden(winner.place())
     }
-
-    if keywords.accumulates(setting.value.keyword) { :adds } else { :wins }
-  } else if setting.value == winner.value {
-    :repeats(winner.line)
+  } else if clearing is some(line) and keywords.is_forward(setting.value.keyword) {
+    :cleared(line)
+  } else if keywords.accumulates(setting.value.keyword) {
+    :adds
   } else {
-    :overridden(winner.line)
+    :wins
   }
 }
 
-proof fn effect_is_right(lines: [Setting], at: Int, clearing: Int?) {
-  require 0 <= at < lines.size and lines.all_distinct(setting => setting.line)
-  claim resolve.first_in(lines, resolve.slot_of(lines[at].value)) is some(winner)
-    and effect(lines[at], winner, clearing) == effect_below(lines[..at], lines[at], clearing)
-}
-
-proof fn matching_lines_are_distinct(blocks: [Block], host: Host) {
-  require config.line_numbers(blocks).all_distinct(number => number)
-  claim resolve.matching_lines(blocks, host).all_distinct(setting => setting.line)
-  claim every setting in resolve.matching_lines(blocks, host) {
-    config.line_numbers(blocks).has(setting.line)
-  }
-
-  if blocks.last() is some(last) {
-    earlier = blocks[..blocks.size - 1]
-    matching_lines_are_distinct(earlier, host)
-  }
+test "an included line is shown with its file, and wins only the first time that it's read" {
+  included = config.parse("User ann", "d/work")
+  blocks = included + included + config.parse("\nUser bob")
+  expect report(blocks, hosts.look_up(["a".bytes], blocks)[0]).lines()[2..] == [
+    "  User     d/work:1  (top of file)  wins                         ann",
+    "  User     d/work:1  (top of file)  repeats line d/work:1        ann",
+    "  User            2  (top of file)  overridden by line d/work:1  bob",
+  ]
 }

@@ -199,14 +199,17 @@ fn unreadable(error: io.Error) -> Failure {
 }
 
 fn mistake_in(file: Input, mistake: config.ParseError) -> Failure {
-  Failure { exit_code: bad_input, message: "{file.name}, line {mistake.line}: {mistake.reason}" }
+  Failure {
+    exit_code: bad_input,
+    message: "{mistake.file else file.name}, line {mistake.line}: {mistake.reason}",
+  }
 }
 
 fn warn_of_brackets(file: Input, blocks: [Block]) {
   for block in blocks {
     if not block.patterns.any(pattern => pattern.glob.has('[')) { continue }
     io.print_error(
-      "untangle: warning: {file.name}, line {block.line}: "
+      "untangle: warning: {block.file else file.name}, line {block.line}: "
         + "[...] is read as a set of characters here, but OpenSSH takes it literally"
     )
   }

@@ -150,6 +150,7 @@ test "anything but one block of known settings is refused" {
   expect parse("Host a\n") fails ParseError { line: 1, .. }
   expect parse("Host a\nPort 1\nThen run ssh a") fails ParseError {
     line: 3,
+    file: none,
     reason: "\"then\" isn't a known keyword",
   }
 }

@@ -1,5 +1,5 @@
 // Works out which line supplies each of a host's settings.
-import ./config { Block, Setting, Value }
+import ./config { Block, Place, Setting, Value }
 import ./hosts { Host, applies }
 import ./keywords
 import ./syntax { Word }
@@ -67,10 +67,10 @@ spec fn without_repeats(values: [Value]) -> [Value] {
   without_repeats(earlier) + if earlier.has(last) { [] } else { [last] }
 }
 
-// The number of the line that clears a host's forwards, given the lines that apply to it.
-pub spec fn cleared_by(lines: [Setting]) -> Int? {
+// The line that clears a host's forwards, given the lines that apply to it.
+pub spec fn cleared_by(lines: [Setting]) -> Place? {
   winner = try lines.first_where(setting => setting.value.keyword == "ClearAllForwardings")
-  if is_yes(winner.value) { winner.line } else { none }
+  if is_yes(winner.value) { winner.place() } else { none }
 }
 
 // A host never loses a key or a forward that's meant for it, and never gets another host's value.
@@ -199,10 +199,10 @@ proof fn slots_keep_the_right_values(lines: [Setting], name: Text) {
 
 pub const clearing_slot = Slot { name: "ClearAllForwardings", entry: [] }
 
-// Returns the number of the line that clears a host's forwards, given its winners.
-pub fn clearing_line(found: Map<Slot, Setting>) -> Int? {
+// Returns the line that clears a host's forwards, given its winners.
+pub fn clearing_line(found: Map<Slot, Setting>) -> Place? {
   winner = try found.get(clearing_slot)
-  if is_yes(winner.value) { winner.line } else { none }
+  if is_yes(winner.value) { winner.place() } else { none }
 }
 
 // The spec's rules agree on which ClearAllForwardings wins.
@@ -212,7 +212,7 @@ pub proof fn one_line_decides_clearing(blocks: [Block], host: Host) {
   claim match first_match(blocks, host, clearing_slot) {
     none => in_effect.is_empty() and cleared_by(lines) is none
     some(winner) => in_effect == [winner.value]
-      and cleared_by(lines) == if is_yes(winner.value) { winner.line } else { none }
+      and cleared_by(lines) == if is_yes(winner.value) { winner.place() } else { none }
   }
 
   first_match_is_first_line(blocks, host, clearing_slot)

@@ -1,7 +1,7 @@
 // Finds a place for a recommended block. Each place that's proposed is checked by reading the
 // revised file afresh.
 import ./audience { Audience }
-import ./config { Block, Value }
+import ./config { Block, Place, Value }
 import ./hosts { Host }
 import ./keywords
 import ./recommendation { Recommendation }
@@ -14,8 +14,8 @@ import ./values
 pub data Conflict { host: Word, changes: List<Change> }
 
 // The recommended forwards would be cleared for this name of the server, by a line of the
-// recommendation or else of the member's file.
-pub data Cleared { host: Word, line: Int, is_recommended: Bool }
+// recommendation or else of the member's files.
+pub data Cleared { host: Word, place: Place, is_recommended: Bool }
 
 // Returns the revised file, or none if the server has the recommended settings already.
 pub fn revise(text: [u8], recommended: Recommendation, audience: Audience) -> Spliced? {
@@ -151,8 +151,8 @@ fn cleared_forwards(blocks: [Block], recommended: Block, servers: [Host]) -> Cle
     wanted = resolve.winners(alone, server)
     is_recommended = wanted.has(resolve.clearing_slot)
     deciding = if is_recommended { wanted } else { resolve.winners(blocks, server) }
-    if resolve.clearing_line(deciding) is some(line) {
-      return Cleared { host: server.name, line, is_recommended }
+    if resolve.clearing_line(deciding) is some(place) {
+      return Cleared { host: server.name, place, is_recommended }
     }
   }
 
