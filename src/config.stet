@@ -13,17 +13,21 @@ pub data Place { file: Text?, line: Int }
 pub data Setting { value: Value, line: Int, file: Text? = none }
 
 // Settings above the first Host line make a block too. It has no patterns, and `line` is that of
-// its first setting.
+// its first setting. For a block of an included file, `within` has the patterns of each block whose
+// Include leads to it.
 pub data Block {
   patterns: List<Pattern>,
   line: Int,
   file: Text? = none,
   settings: List<Setting> = [],
+  within: List<List<Pattern>> = [],
 }
 
 pub data ParseError { line: Int, file: Text? = none, reason: Text }
 
 pub fn Setting.place(self) -> Place { Place { file: @file, line: @line } }
+
+pub fn Setting.is_include(self) -> Bool { @value.keyword == "include" }
 
 pub fn Block.is_preamble(self) -> Bool { @patterns.is_empty() }
 
@@ -75,9 +79,12 @@ spec fn is_setting_line(lines: [[u8]], setting: Setting) -> Bool {
 }
 
 spec fn is_in_file(block: Block, file: Text?) -> Bool {
-  block.file == file and block.settings.all(setting => setting.file == file)
+  block.file == file
+    and block.within.is_empty()
+    and block.settings.all(setting => setting.file == file)
 }
 
+// An Include is kept as a setting, for includes.stet to follow.
 pub fn parse(text: [u8], file: Text? = none) -> List<Block> {
   // No line is lost, repeated or moved to another block, and each keeps its number.
   claim if succeeds { line_numbers(result) == directive_numbers(text.parts('\n')) }
@@ -149,7 +156,6 @@ fn value_of(directive: Directive) -> Value {
 fn unsupported_feature(value: Value) -> Str? {
   match value.keyword {
     "match" => "Match"
-    "include" => "Include"
     "CanonicalizeHostname" if not value.words.all(is_no) => "turning on CanonicalizeHostname"
     "SendEnv" if value.words.any(word => word.starts_with("-")) => "removing a name from SendEnv"
     else => none

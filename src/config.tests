@@ -23,7 +23,7 @@ test "a command keeps its quotes and what looks like a comment" {
 }
 
 test "what's beyond the simple form is refused" {
-  line = each("Match all", "INCLUDE other", "CanonicalizeHostname yes", "SendEnv LANG -LC_*")
+  line = each("Match all", "CanonicalizeHostname yes", "SendEnv LANG -LC_*")
   expect parse("Host a\n{line}\n") fails ParseError { line: 2, .. }
 }
 

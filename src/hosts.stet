@@ -19,12 +19,16 @@ pub fn look_up(names: [Word], blocks: [Block]) -> List<Host> {
   claim any Fnmatch.match_all(asked_globs, asked_names) returned answers {
     asked_names == names
       and blocks.all(block => block.patterns.all(pattern => asked_globs.has(pattern.glob)))
+      and blocks.all(
+        block => block.within.all(line => line.all(pattern => asked_globs.has(pattern.glob)))
+      )
       and every index, host in result {
         every at, glob in asked_globs { host.matched.has(glob) == answers[index].has(at) }
       }
   }
 
-  globs = Set.of(patterns_of(blocks).map(pattern => pattern.glob)).keys()
+  outer = blocks.flat_map(block => block.within).flat_map(patterns => patterns)
+  globs = Set.of((patterns_of(blocks) + outer).map(pattern => pattern.glob)).keys()
   var found = List<Host>()
   for index, positions in Fnmatch.match_all(globs, names) {
     matched = Set.of(positions.map(at => globs[at]))
@@ -35,22 +39,23 @@ pub fn look_up(names: [Word], blocks: [Block]) -> List<Host> {
 }
 
 pub fn applies(block: Block, host: Host) -> Bool {
+  matches(block.patterns, host) and block.within.all(patterns => matches(patterns, host))
+}
+
+// Whether a Host line with these patterns takes in the host.
+fn matches(patterns: [Pattern], host: Host) -> Bool {
   // A negated pattern keeps a host out, wherever it is on the line.
-  claim every pattern in block.patterns {
+  claim every pattern in patterns {
     if pattern.is_negated and host.matched.has(pattern.glob) { not result }
   }
 
   // Otherwise one matching pattern is enough, and the lines above the first Host need none.
-  claim if block.patterns.all(
-    pattern => not (pattern.is_negated and host.matched.has(pattern.glob))
-  ) {
-    result
-      == (block.patterns.is_empty()
-        or block.patterns.any(pattern => host.matched.has(pattern.glob)))
+  claim if patterns.all(pattern => not (pattern.is_negated and host.matched.has(pattern.glob))) {
+    result == (patterns.is_empty() or patterns.any(pattern => host.matched.has(pattern.glob)))
   }
 
-  var is_included = block.is_preamble()
-  for pattern in block.patterns {
+  var is_included = patterns.is_empty()
+  for pattern in patterns {
     if not host.matched.has(pattern.glob) { continue }
     if pattern.is_negated { return false }
     is_included = true

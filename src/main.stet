@@ -68,6 +68,7 @@ fn run(command: Command) {
 
 fn run_explain(file: Input, asked: [Word]) {
   blocks = config.parse(file.text) catch e { fail mistake_in(file, e) }
+  refuse_includes(file, blocks)
   warn_of_brackets(file, blocks)
   names = if asked.is_empty() { hosts.listed_names(blocks) } else { copy asked }
   if names.is_empty() {
@@ -105,6 +106,7 @@ fn run_insert(file: Input, pasted: Input, names: Names) {
   claim if succeeds { print returned _ }
 
   blocks = config.parse(file.text) catch e { fail mistake_in(file, e) }
+  refuse_includes(file, blocks)
   recommended = recommendation.parse(pasted.text) catch e { fail mistake_in(pasted, e) }
   warn_of_brackets(file, blocks)
   warn_of_brackets(pasted, [recommended.block])
@@ -144,6 +146,12 @@ fn run_insert(file: Input, pasted: Input, names: Names) {
   } else {
     print(file.text)
     print_differences("No differences: the server has the recommended settings already.")
+  }
+}
+
+fn refuse_includes(file: Input, blocks: [Block]) {
+  if blocks.flat_map(block => block.settings).first_where(line => line.is_include()) is some(line) {
+    fail mistake_in(file, config.ParseError { line: line.line, reason: "Include isn't supported" })
   }
 }
 

@@ -39,8 +39,12 @@ pub fn parse(text: [u8]) -> Recommendation {
 
   blocks = config.parse(text)
 
-  // ssh takes only the first list, so this one would shut out the member's own.
   settings = blocks.flat_map(block => block.settings)
+  if settings.first_where(setting => setting.is_include()) is some(include) {
+    fail ParseError { line: include.line, reason: "Include isn't supported in a recommendation" }
+  }
+
+  // ssh takes only the first list, so this one would shut out the member's own.
   if settings.first_where(setting => setting.value.keyword == "IgnoreUnknown") is some(list) {
     fail ParseError { line: list.line, reason: "IgnoreUnknown belongs at the top of your own file" }
   }
@@ -153,6 +157,13 @@ test "anything but one block of known settings is refused" {
     file: none,
     reason: "\"then\" isn't a known keyword",
   }
+}
+
+test "an Include is refused, wherever it is" {
+  (text, line) = each(("Host a\nPort 1\nINCLUDE other", 3), ("Include=other\nHost a\nPort 1", 1))
+  expect parse(text) fails ParseError { line: refused, reason, .. }
+    and refused == line
+    and reason == "Include isn't supported in a recommendation"
 }
 
 test "a line that would stop ssh for every host is refused" {
