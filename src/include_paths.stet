@@ -18,7 +18,7 @@ pub table PathError | message: Str {
 // `name` is the path as the Include gives it, with its wildcards filled in.
 pub data Match { name: List<u8>, path: Path }
 
-// Returns the matches in byte order. Each exists, but may be a folder or a dangling link.
+// Returns the matches in byte order. Any of them may be a folder or a dangling link.
 pub fn find(word: Word, folders: Folders) -> List<Match> {
   (start, path) = starting_point(word, folders)
 
@@ -33,7 +33,12 @@ pub fn find(word: Word, folders: Folders) -> List<Match> {
   prefix = word[..word.size - path.size]
   found.sorted()
     .map(rest => Match { name: prefix + rest, path: path_of(concat([start, rest])) })
-    .filter(each => io.stat_no_follow(each.path) is not none)
+    .filter(each => not is_missing(each.path))
+}
+
+// A name that can't be looked up is kept, so that reading it fails and the other matches are known.
+fn is_missing(path: Path) -> Bool {
+  (io.stat_no_follow(path) is none) catch _ { false }
 }
 
 pub fn has_wildcard(word: [u8]) -> Bool {

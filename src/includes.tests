@@ -1,6 +1,5 @@
 import ./display
 import ./hosts
-import ./resolve
 
 // Lines are written with a semicolon between them, and each path names one file.
 fn followed(own: Str, others: [(Str, Str)]) -> List<Block> {

@@ -1,13 +1,17 @@
-// The untangle command. It reads the files that it's given, and only ever prints.
+// The untangle command. It reads the files that it's given and those that they include, and only
+// ever prints.
 import cli
 import io
 import system
 import ./audience { AudienceError }
-import ./config { Block }
+import ./config { Block, Place }
 import ./differences
 import ./display
 import ./explain
 import ./hosts
+import ./include_files
+import ./include_paths { Folders }
+import ./includes
 import ./recommendation
 import ./revision
 import ./syntax { Word }
@@ -15,9 +19,13 @@ import ./syntax { Word }
 // Explains an ssh configuration, and finds a safe place in it for a server's recommended settings.
 type Command =
   // trace each setting of these hosts, or of all that are listed
-  | explain(config: cli.File, hosts: List<HostName>)
+  | explain(config: cli.File, hosts: List<HostName>, Explain)
   // print the file with a recommended block added, and then the differences
   | insert(config: cli.File, recommended: cli.FileOrDash, Names)
+
+data Explain {
+  ssh_dir: cli.File?,  // where an Include's relative path starts from, in place of ~/.ssh
+}
 
 data Names {
   server: List<HostName>,  // a name of the server that the block only matches by a wildcard
@@ -25,13 +33,14 @@ data Names {
 }
 
 Command is cli.Cli
+Explain is cli.Cli { ssh_dir as "--ssh-dir DIR" }
 Names is cli.Cli { server as "--server HOST", keep as "--keep HOST" }
 
 type HostName = Text
   where not it.is_empty() and not it.has('@') and not it.has(0),
     "needs a host's name, with no user@"
 
-data Input { name: Text, text: List<u8> }
+data Input { name: Text, text: List<u8>, included: includes.Files = Map() }
 data Failure { exit_code: u8, message: Text? }
 
 const no_safe_place: u8 = 1
@@ -55,20 +64,20 @@ fn run(command: Command) {
   // Nothing else, such as a warning, can end up in the revised file.
   claim never uses Stdout except [print]
 
-  // No command prints until it knows that the output won't land in the member's file.
+  // No command prints until it knows that the output won't land in one of the member's files.
   claim before print(_) { read_config returned _ }
 
   match command {
-    :explain(file, names) => run_explain(read_config(file), as_words(names))
+    :explain(file, names, options) =>
+      run_explain(read_config(file, options.ssh_dir), as_words(names))
     :insert(file, pasted, names) => {
-      run_insert(read_config(file), read_input(pasted.text(), pasted.path()), names)
+      run_insert(read_config(file, none), read_input(pasted.text(), pasted.path()), names)
     }
   }
 }
 
 fn run_explain(file: Input, asked: [Word]) {
-  blocks = config.parse(file.text) catch e { fail mistake_in(file, e) }
-  refuse_includes(file, blocks)
+  blocks = includes.parse(file.text, file.included) catch e { fail mistake_in(file, e) }
   warn_of_brackets(file, blocks)
   names = if asked.is_empty() { hosts.listed_names(blocks) } else { copy asked }
   if names.is_empty() {
@@ -171,24 +180,38 @@ fn as_words(names: [HostName]) -> List<Word> {
   words
 }
 
-// Refuses a file that the shell has opened as one of the program's outputs.
-fn read_config(file: cli.File) -> Input {
+// Reads the member's file and those that it includes, and refuses any that the shell has opened as
+// one of the program's outputs.
+fn read_config(file: cli.File, ssh_dir: cli.File?) -> Input {
+  refuse_as_stderr(file.path())
+  own = read_input(file.text(), file.path())
+  folders = Folders { home: Env.get("HOME")?.exact_bytes(), ssh: ssh_dir?.setting().exact_bytes() }
+  gathered = include_files.gather(own.text, folders)
+  for included in gathered.named { refuse_as_stderr(included.path) }
+
+  refuse_as_stdout(own.name, file.path())
+  for included in gathered.named { refuse_as_stdout(display.text(included.name), included.path) }
+
+  for missing in gathered.missing {
+    warn(own, missing.place, "{display.text(missing.word)} doesn't exist, so it isn't included")
+  }
+
+  Input { ..own, included: gathered.files }
+}
+
+fn refuse_as_stderr(file: Path) {
   // A message would be written to the file too.
-  if is_redirected("/dev/stderr", file.path()) {
-    fail Failure { exit_code: bad_input, message: none }
+  if is_redirected("/dev/stderr", file) { fail Failure { exit_code: bad_input, message: none } }
+}
+
+fn refuse_as_stdout(name: Str, file: Path) {
+  if not is_redirected("/dev/stdout", file) { return }
+  var message = "standard output is {name} itself, so redirect to a new file"
+  if (io.stat(file) catch e { fail unreadable(e) })?.size == 0 {
+    message.add(". {name} is empty, and the shell may just have emptied it")
   }
 
-  input = read_input(file.text(), file.path())
-  if is_redirected("/dev/stdout", file.path()) {
-    var message = "standard output is {input.name} itself, so redirect to a new file"
-    if input.text.is_empty() {
-      message.add(". {input.name} is empty, and the shell may just have emptied it")
-    }
-
-    fail Failure { exit_code: bad_input, message }
-  }
-
-  input
+  fail Failure { exit_code: bad_input, message }
 }
 
 // Whether the stream is an ordinary file, and the same one as `file`.
@@ -214,13 +237,18 @@ fn mistake_in(file: Input, mistake: config.ParseError) -> Failure {
 }
 
 fn warn_of_brackets(file: Input, blocks: [Block]) {
-  for block in blocks {
-    if not block.patterns.any(pattern => pattern.glob.has('[')) { continue }
-    io.print_error(
-      "untangle: warning: {block.file else file.name}, line {block.line}: "
-        + "[...] is read as a set of characters here, but OpenSSH takes it literally"
-    )
+  places = blocks
+    .filter(block => block.patterns.any(pattern => pattern.glob.has('[')))
+    .map(block => Place { file: block.file, line: block.line })
+
+  // Several blocks have the same Host line if it holds an Include, or its file is included twice.
+  for place in Set.of(places) {
+    warn(file, place, "[...] is read as a set of characters here, but OpenSSH takes it literally")
   }
+}
+
+fn warn(file: Input, place: Place, warning: Str) {
+  io.print_error("untangle: warning: {place.file else file.name}, line {place.line}: {warning}")
 }
 
 fn print(output: [u8]) {

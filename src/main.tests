@@ -86,8 +86,8 @@ test "input that explain can't use" with scenarios {
     result = run_command("explain config ann@tilde.club")
     expect result.exit_code == 2 and result.stderr.contains("no user@")
 
-    write_file("config", "Host a\nInclude more\n")
-    expect run_command("explain config a") == failed(2, "config, line 2: Include isn't supported")
+    write_file("config", "Host a\nMatch all\n")
+    expect run_command("explain config a") == failed(2, "config, line 2: Match isn't supported")
   })
 }
 
@@ -442,5 +442,120 @@ test "a reader that goes away ends the tool with 141" with scenarios {
     process = start_command("explain config")
     process.close_output()
     expect process.wait_for_exit(1m) == 141
+  })
+}
+
+const wildcard_report = """
+  Settings for tilde.club:
+    SETTING                  LINE  BLOCK            EFFECT                              VALUE
+    IdentityFile     config.d/Z:1  (top of file)    adds                                shared
+    IdentityFile  config.d/work:3  Host *           adds                                work
+    IdentityFile                5  Host tilde.club  adds                                tilde
+    User          config.d/work:2  Host *           wins                                ann
+    User                        4  Host tilde.club  overridden by line config.d/work:2  newbie
+
+  """
+
+test "explain follows an Include with a wildcard" with scenarios {
+  with_tool(() => {
+    write_file(
+      "ssh/config",
+      "Include config.d/*\n\nHost tilde.club\n  User newbie\n  IdentityFile tilde\n",
+    )
+    write_file("ssh/config.d/.old", "User ghost\n")
+    write_file("ssh/config.d/Z", "IdentityFile shared\n")
+    write_file("ssh/config.d/work", "Host *\n  User ann\n  IdentityFile work\n")
+    write_file("ssh/config.d/sub/more", "Port 9\n")
+    expect run_command("explain ssh/config tilde.club --ssh-dir ssh")
+      == CommandResult { stdout: wildcard_report }
+  })
+}
+
+const nested_report = """
+  Settings for tilde.club:
+    SETTING               LINE  BLOCK                 EFFECT  VALUE
+    Compression  parts/clubs:1  Host *.club           wins    yes
+    User                user:1  Host tilde.club work  wins    ann
+    Port                     3  Host *.club           wins    2222
+
+  No line applies to work.
+
+  Settings for home:
+    SETTING  LINE  BLOCK      EFFECT  VALUE
+    User        6  Host home  wins    me
+
+  """
+
+test "an included file's paths start from the ssh folder too" with scenarios {
+  with_tool(() => {
+    write_file(
+      "h/.ssh/config",
+      "Host *.club\n  Include parts/clubs\n  Port 2222\n\nHost home\n  User me\n",
+    )
+    write_file("h/.ssh/parts/clubs", "Compression yes\nHost tilde.club work\n  Include user\n")
+    write_file("h/.ssh/parts/user", "User wrong\n")
+    write_file("h/.ssh/user", "User ann\n")
+    command = each("HOME=h explain h/.ssh/config", "HOME=x explain h/.ssh/config --ssh-dir h/.ssh")
+    expect run_command(command) == CommandResult { stdout: nested_report }
+  })
+}
+
+const twice_report = """
+  Settings for a:
+    SETTING                  LINE  BLOCK   EFFECT                    VALUE
+    LocalForward                2  Host a  cleared by line common:1  6667 localhost:6667
+    ClearAllForwardings  common:1  Host a  wins                      yes
+    ClearAllForwardings  common:1  Host a  repeats line common:1     yes
+
+  """
+
+test "a file is read each time that it's included, and a missing one gets a warning"
+    with scenarios {
+  with_tool(() => {
+    write_file("ssh/config", "Host a\n  {irc}\n  Include common gone common{each("", " gone*")}\n")
+    write_file("ssh/common", "ClearAllForwardings yes\n")
+    expect run_command("explain ssh/config a --ssh-dir ssh") == CommandResult {
+      stdout: twice_report,
+      stderr: "untangle: warning: ssh/config, line 3: gone doesn't exist, so it isn't included\n",
+    }
+  })
+}
+
+test "a warning names the included file, and is given once for each line" with scenarios {
+  with_tool(() => {
+    write_file("config", "Include more more\n")
+    write_file("more", "\nHost w[12]\nInclude gone{conceal}\nPort 1\n")
+    expect run_command("explain config a --ssh-dir .").stderr
+      == "untangle: warning: more, line 3: gone{conceal_shown} doesn't exist, so it isn't included\n"
+        + bracket_warning("more", 2)
+  })
+}
+
+test "an Include that can't be followed is refused, with its file and line" with scenarios {
+  with_tool(() => {
+    (path, reason) = each(
+      ("circle", "circle is more than 16 files deep, as in a loop"),
+      ("se*", "secret: access is denied"),
+      ("''", "a path is empty"),
+      ("~ann/a", "~name in a path isn't supported"),
+      ("%d/a", "% in a path isn't supported"),
+      (`${HOME}/a`, `${ in a path isn't supported`),
+      ("~/a", "the path starts from $HOME, which isn't set"),
+    )
+    write_file("ssh/config", "Host b\n  Include circle\n")
+    write_file("ssh/circle", "User ann\nInclude {path}\n")
+    write_file("ssh/secret", "")
+    scenarios.main_host().edit_disk(disk => disk.denied.push("ssh/secret"))
+    expect run_command("explain ssh/config a --ssh-dir ssh")
+      == failed(2, "circle, line 2: can't follow Include: {reason}")
+  })
+}
+
+test "what's refused in the member's file is refused in an included one" with scenarios {
+  with_tool(() => {
+    write_file("config", "Include ~/d/*\n")
+    write_file("h/d/a{conceal}", "Port 1\nMatch all\n")
+    expect run_command("HOME=h explain config a")
+      == failed(2, "~/d/a{conceal_shown}, line 2: Match isn't supported")
   })
 }

@@ -54,3 +54,34 @@ for line in ["config advice > copy", "config advice >> copy 2>&1", "/dev/null ad
         Path("copy").write_text(text)
         result, left = run(text, f'"$PROGRAM" insert {line}')
         assert result.returncode == 0 and left == text, (line, result)
+
+# An included file is refused in the same way, whatever else there is to report about the others.
+os.mkdir("d")
+os.symlink("../config", "d/link")
+os.symlink("circle", "d/circle")
+Path("middle").write_text("Host nobody\n  Include config\n")
+Path("bad").write_text("Match all\n")
+INCLUDERS = [
+    "Include config", "Include middle", "Host w[12]\nInclude gone d/l*", "Include d/*",
+    "Include bad ~ann config", "Match all\nInclude '\nInclude config", "Include own hard",
+]
+for own, command, redirect in itertools.product(INCLUDERS, ["explain own"], REDIRECTS):
+    Path("own").write_text(own)
+    line = f'"$PROGRAM" {command} --ssh-dir . {redirect.format("config")}'
+    _, left_by_shell = run(TEXTS[1], f": {redirect.format('config')}")
+    result, left = run(TEXTS[1], line)
+    has_message = "2>" not in redirect
+    assert left == left_by_shell and result.returncode == 2 and not result.stdout, (own, result)
+    assert ("redirect to a new file" in result.stderr) == has_message, (own, result)
+    assert ("may just have emptied it" in result.stderr) == (has_message and not left), (own, result)
+
+# The message about one file mustn't land in another.
+Path("own").write_text("Include middle")
+for target in ["own", "middle"]:
+    result, left = run("", f'"$PROGRAM" explain own --ssh-dir . >> {target} 2>> config')
+    assert result.returncode == 2 and not left, (target, left)
+
+# The shell makes this file before the wildcard is filled in.
+Path("own").write_text("Include new*")
+result, _ = run("", '"$PROGRAM" explain own a --ssh-dir . > newer')
+assert result.returncode == 2 and "standard output is newer itself" in result.stderr, result
