@@ -14,7 +14,7 @@ const catch_all = Block { patterns: [Pattern { glob: ['*'], is_negated: false }]
 
 // Whether nobody is left out, and each host is on the right side. The server's names are
 // `server_names`, and those that `recommended` gives in full and applies to. The others are the
-// rest of those that either file gives in full or jumps through, and `kept_names`.
+// rest of those that any file gives in full or jumps through, and `kept_names`.
 pub spec fn Audience.is_complete(
   self,
   blocks: [Block],

@@ -4,20 +4,27 @@ import ./audience { Audience }
 import ./config { Block, Value }
 import ./display
 import ./hosts
+import ./includes { Files }
 import ./resolve { Change }
 import ./revision { Cleared, Conflict }
 import ./values
 
 const context_lines = 3
 
-pub fn report(before: [u8], after: [u8], recommended: Block, audience: Audience) -> Text {
+pub fn report(
+  before: [u8],
+  after: [u8],
+  files: Files,
+  recommended: Block,
+  audience: Audience,
+) -> Text {
   var output = "Differences:\n"
   for line in diff.unified(before, after, context_lines).utf8_lossy().lines() {
     output.add(line.split('\t').map(part => display.text(part)).join("\t") + "\n")
   }
 
-  old_blocks = config.parse(before)
-  new_blocks = config.parse(after)
+  old_blocks = includes.parse(before, files)
+  new_blocks = includes.parse(after, files)
   for server in audience.servers {
     changes = resolve.changes(
       resolve.after_clearing(old_blocks, server),

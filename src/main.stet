@@ -21,20 +21,24 @@ type Command =
   // trace each setting of these hosts, or of all that are listed
   | explain(config: cli.File, hosts: List<HostName>, Explain)
   // print the file with a recommended block added, and then the differences
-  | insert(config: cli.File, recommended: cli.FileOrDash, Names)
+  | insert(config: cli.File, recommended: cli.FileOrDash, Insert)
 
 data Explain {
   ssh_dir: cli.File?,  // where an Include's relative path starts from, in place of ~/.ssh
 }
 
-data Names {
+data Insert {
   server: List<HostName>,  // a name of the server that the block only matches by a wildcard
   keep: List<HostName>,    // another host whose settings mustn't change
+  ssh_dir: cli.File?,      // where an Include's relative path starts from, in place of ~/.ssh
 }
 
 Command is cli.Cli
 Explain is cli.Cli { ssh_dir as "--ssh-dir DIR" }
-Names is cli.Cli { server as "--server HOST", keep as "--keep HOST" }
+
+Insert is cli.Cli {
+  server as "--server HOST", keep as "--keep HOST", ssh_dir as "--ssh-dir DIR"
+}
 
 type HostName = Text
   where not it.is_empty() and not it.has('@') and not it.has(0),
@@ -70,8 +74,12 @@ fn run(command: Command) {
   match command {
     :explain(file, names, options) =>
       run_explain(read_config(file, options.ssh_dir), as_words(names))
-    :insert(file, pasted, names) => {
-      run_insert(read_config(file, none), read_input(pasted.text(), pasted.path()), names)
+    :insert(file, pasted, options) => {
+      run_insert(
+        read_config(file, options.ssh_dir),
+        read_input(pasted.text(), pasted.path()),
+        options,
+      )
     }
   }
 }
@@ -90,21 +98,21 @@ fn run_explain(file: Input, asked: [Word]) {
   print(hosts.look_up(names, blocks).map(host => explain.report(blocks, host)).join("\n"))
 }
 
-fn run_insert(file: Input, pasted: Input, names: Names) {
+fn run_insert(file: Input, pasted: Input, options: Insert) {
   // The only file that's printed is a right revision of the member's own, by the block that was
-  // pasted, and checked for every host that either file or the command line names.
+  // pasted, and checked for every host that any of the files or the command line names.
   claim before print(output) {
     any recommendation.parse(_) returned recommended {
       any audience.gather(_, _, _, _) returned everyone {
-        any revision.revise(_, _, _) returned outcome {
+        any revision.revise(_, _, _, _) returned outcome {
           recommended.is_read_from(pasted.text)
             and everyone.is_complete(
-              config.parse(file.text),
+              includes.parse(file.text, file.included),
               recommended.block,
-              as_words(names.server),
-              as_words(names.keep),
+              as_words(options.server),
+              as_words(options.keep),
             )
-            and revision.is_right(outcome, file.text, recommended, everyone)
+            and revision.is_right(outcome, file.text, file.included, recommended, everyone)
             and output == (outcome?.text else file.text)
         }
       }
@@ -114,21 +122,20 @@ fn run_insert(file: Input, pasted: Input, names: Names) {
   claim print.calls.size <= 1
   claim if succeeds { print returned _ }
 
-  blocks = config.parse(file.text) catch e { fail mistake_in(file, e) }
-  refuse_includes(file, blocks)
+  blocks = includes.parse(file.text, file.included) catch e { fail mistake_in(file, e) }
   recommended = recommendation.parse(pasted.text) catch e { fail mistake_in(pasted, e) }
   warn_of_brackets(file, blocks)
   warn_of_brackets(pasted, [recommended.block])
   everyone = audience.gather(
     blocks,
     recommended.block,
-    as_words(names.server),
-    as_words(names.keep),
+    as_words(options.server),
+    as_words(options.keep),
   ) catch e {
     fail Failure { exit_code: bad_input, message: describe(e) }
   }
 
-  outcome = revision.revise(file.text, recommended, everyone) catch e {
+  outcome = revision.revise(file.text, file.included, recommended, everyone) catch e {
     fail match e {
       revision.Conflict(conflict) => Failure {
         exit_code: no_safe_place,
@@ -141,12 +148,14 @@ fn run_insert(file: Input, pasted: Input, names: Names) {
           if cleared.is_recommended { pasted.name } else { file.name },
         ),
       }
-      config.ParseError(_) => panic("both files parse, so the two together do")
+      config.ParseError(_) => panic("all the files parse, so they do with the block added")
     }
   }
 
   if outcome is some(revised) {
-    summary = differences.report(file.text, revised.text, recommended.block, everyone) catch _ {
+    summary = differences.report(
+      file.text, revised.text, file.included, recommended.block, everyone,
+    ) catch _ {
       panic("the revision was parsed when it was checked")
     }
 
@@ -155,12 +164,6 @@ fn run_insert(file: Input, pasted: Input, names: Names) {
   } else {
     print(file.text)
     print_differences("No differences: the server has the recommended settings already.")
-  }
-}
-
-fn refuse_includes(file: Input, blocks: [Block]) {
-  if blocks.flat_map(block => block.settings).first_where(line => line.is_include()) is some(line) {
-    fail mistake_in(file, config.ParseError { line: line.line, reason: "Include isn't supported" })
   }
 }
 

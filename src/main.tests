@@ -559,3 +559,78 @@ test "what's refused in the member's file is refused in an included one" with sc
       == failed(2, "~/d/a{conceal_shown}, line 2: Match isn't supported")
   })
 }
+
+fn insert_with(file: Str, path: Str, included: Str, block: Str) -> CommandResult {
+  write_file("ssh/config", file)
+  write_file("ssh/{path}", included)
+  write_file("recommended", block)
+  result = run_command("insert ssh/config recommended --ssh-dir ssh")
+  expect read_file("ssh/config") == file and read_file("ssh/{path}") == included
+  result
+}
+
+const newbie = "Host tilde.club\n  User newbie\n"
+const wide_newbie = "Host tilde.club *.club\n  User newbie\n"
+
+test "the block goes above an Include at the top that would override it" with scenarios {
+  with_tool(() => {
+    file = "# Added by a tool\nInclude config.d/*\n\nHost home\n  Port 2200\n"
+    work = "Host work\n  ProxyJump gate.example\n\nHost *\n  User ann\n"
+    result = insert_with(file, "config.d/work", work, newbie)
+    expect result.exit_code == 0 and result.stdout == "{newbie}\nHost *\n{file}"
+    expect result.stderr.ends_with(
+      "tilde.club:\n  - User ann\n  + User newbie\n\nNo other listed host changes (3 checked).\n"
+    )
+  })
+}
+
+test "it stays below one that keeps another host's setting" with scenarios {
+  with_tool(() => {
+    defaults = "Host *\n  User ann\n"
+    result = insert_with(
+      "Include mail\n\n{defaults}",
+      "mail",
+      "Host mail.club\n  User post\n",
+      wide_newbie,
+    )
+    expect result.exit_code == 0 and result.stdout == "Include mail\n\n{wide_newbie}\n{defaults}"
+    expect result.stderr.contains("(1 checked)")
+  })
+}
+
+test "a host that an included file jumps through can't change" with scenarios {
+  with_tool(() => {
+    work = "Host work\n  ProxyJump gate.club\n"
+    result = insert_with("Include work\n\nHost *\n  User ann\n", "work", work, wide_newbie)
+    expect result.exit_code == 1 and result.stdout.is_empty()
+    expect result.stderr.contains("it also changes gate.club:")
+  })
+}
+
+test "an included file may have the recommended settings already" with scenarios {
+  with_tool(() => {
+    file = "Host *.club\n  Include clubs\n\nHost *\n  User ann\n"
+    expect insert_with(file, "clubs", newbie, newbie) == CommandResult {
+      stdout: file,
+      stderr: "\nNo differences: the server has the recommended settings already.\n",
+    }
+  })
+}
+
+test "a forward that an included line would clear is refused" with scenarios {
+  with_tool(() => {
+    result = insert_with("Include d/*", "d/safe", "\nClearAllForwardings yes", "Host t\n{irc}")
+    expect result.exit_code == 1 and result.stdout.is_empty()
+    expect result.stderr.starts_with("untangle: d/safe, line 2: ClearAllForwardings would clear")
+  })
+}
+
+test "insert refuses an Include that it can't follow, and any in the recommendation"
+    with scenarios {
+  with_tool(() => {
+    expect insert_with("Include more", "more", "Match all", newbie)
+      == failed(2, "more, line 1: Match isn't supported")
+    expect insert_with("Include more", "more", "Port 1", "{newbie}Include more")
+      == failed(2, "recommended, line 3: Include isn't supported in a recommendation")
+  })
+}

@@ -169,7 +169,7 @@ fn check_revision(top: Lines, sections: [Section], wide: Glob?, lines: Lines) {
   everyone = audience.gather(config.parse(text), recommended.block, [], kept)
   is_cleared =
     wanted.has(:forward) and servers.any(name => model([advice] + before, name).has(:clear))
-  outcome = revision.revise(text, recommended, everyone) catch e {
+  outcome = revision.revise(text, Map(), recommended, everyone) catch e {
     match e {
       revision.Conflict(_) => expect safe_files.is_empty() and not is_cleared
       revision.Cleared(_) => expect is_cleared

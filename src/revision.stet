@@ -3,6 +3,7 @@
 import ./audience { Audience }
 import ./config { Block, Place, Value }
 import ./hosts { Host }
+import ./includes { Files }
 import ./keywords
 import ./recommendation { Recommendation }
 import ./resolve { Change }
@@ -18,10 +19,16 @@ pub data Conflict { host: Word, changes: List<Change> }
 pub data Cleared { host: Word, place: Place, is_recommended: Bool }
 
 // Returns the revised file, or none if the server has the recommended settings already.
-pub fn revise(text: [u8], recommended: Recommendation, audience: Audience) -> Spliced? {
-  claim if succeeds { is_right(result, text, recommended, audience) }
+pub fn revise(
+  text: [u8],
+  files: Files,
+  recommended: Recommendation,
+  audience: Audience,
+) -> Spliced? {
+  claim if succeeds { is_right(result, text, files, recommended, audience) }
 
-  blocks = config.parse(text)
+  own = config.parse(text)
+  blocks = includes.follow(own, files)
   if cleared_forwards(blocks, recommended.block, audience.servers) is some(cleared) { fail cleared }
   if audience.servers.all(server => has_all(blocks, recommended.block, server)) {
     proof clearing_is_foreseen(blocks, blocks, recommended.block, audience.servers)
@@ -31,21 +38,22 @@ pub fn revise(text: [u8], recommended: Recommendation, audience: Audience) -> Sp
   // Above the first block that matches the server is where a reader would look, and it has the
   // recommended key tried first. The lower the block goes, the less it can do to other hosts, so if
   // the lowest place that works for the server isn't safe, none is.
-  lowest = lowest_place(blocks, recommended.block, audience.servers)
-  usual = blocks[..lowest].find_where(
+  lowest = lowest_place(own, files, blocks, recommended.block, audience.servers)
+  usual = own[..lowest].find_where(
     block => not block.is_preamble()
       and audience.servers.any(server => hosts.applies(block, server))
   )
 
   if usual is some(place) {
-    proposal = splice.insert(text, recommended.lines, blocks[place])
-    if check(blocks, config.parse(proposal.text), recommended.block, audience) is none {
+    proposal = splice.insert(text, recommended.lines, own[place])
+    if check(blocks, includes.parse(proposal.text, files), recommended.block, audience) is none {
       return proposal
     }
   }
 
-  proposal = splice.insert(text, recommended.lines, blocks.get(lowest))
-  if check(blocks, config.parse(proposal.text), recommended.block, audience) is some(conflict) {
+  proposal = splice.insert(text, recommended.lines, own.get(lowest))
+  if check(blocks, includes.parse(proposal.text, files), recommended.block, audience)
+      is some(conflict) {
     fail conflict
   }
 
@@ -58,14 +66,15 @@ pub fn revise(text: [u8], recommended: Recommendation, audience: Audience) -> Sp
 pub spec fn is_right(
   outcome: Spliced?,
   text: [u8],
+  files: Files,
   recommended: Recommendation,
   audience: Audience,
 ) -> Bool {
-  config.parse(text) returns before
+  includes.parse(text, files) returns before
     and (outcome is none) == all_have(before, recommended.block, audience.servers)
     and if outcome is some(revised) {
       splice.adds_just(text, revised, recommended.lines)
-        and config.parse(revised.text) returns after
+        and includes.parse(revised.text, files) returns after
         and is_safe(before, after, recommended.block, audience)
         and gets_forwards(after, recommended.block, audience.servers)
     } else {
@@ -192,22 +201,37 @@ proof fn clearing_is_foreseen(
   }
 }
 
-// Returns the index of the first block that would override the recommendation from above it, or the
-// number of blocks if none would.
-fn lowest_place(blocks: [Block], recommended: Block, servers: [Host]) -> Size {
+// Returns the index of the first of the member's own blocks that would override the recommendation
+// from above it, or their number if none would. What an Include brings counts as part of its block.
+fn lowest_place(
+  own: [Block],
+  files: Files,
+  blocks: [Block],
+  recommended: Block,
+  servers: [Host],
+) -> Size {
   alone = [recommended]
-  var rival_lines = Set<Int>()
-  for server in servers {
+  rivals = servers.map(server => {
     current = resolve.winners(blocks, server)
-    for slot, wanted in resolve.winners(alone, server) {
-      if current.get(slot) is some(rival) and rival.value != wanted.value {
-        rival_lines.add(rival.line)
+    Set.of(resolve.winners(alone, server).filter_map((slot, wanted) => {
+      rival = try current.get(slot)
+      if rival.value != wanted.value { rival.place() } else { none }
+    }))
+  })
+
+  for index, holder in own {
+    for block in includes.follow([holder], files) {
+      // A file may be included twice, and override the recommendation only the second time.
+      for at, server in servers {
+        if hosts.applies(block, server)
+            and block.settings.any(line => rivals[at].has(line.place())) {
+          return index
+        }
       }
     }
   }
 
-  blocks.find_where(block => block.settings.any(setting => rival_lines.has(setting.line)))
-    else blocks.size
+  own.size
 }
 
 // Returns the first other host whose settings differ.

@@ -1,9 +1,12 @@
-// Lines are written with a semicolon between them, to keep each case short.
-fn revised(file: Str, block: Str) -> Text {
+// Lines are written with a semicolon between them, to keep each case short. `included` is the file
+// x.
+fn revised(file: Str, block: Str, included: Str = "") -> Text {
+  var files: Files = Map()
+  files["x".bytes] = [:file("x", included.replace("; ", "\n").bytes)]
   text = file.replace("; ", "\n")
   recommended = recommendation.parse(block.replace("; ", "\n"))
-  everyone = audience.gather(config.parse(text), recommended.block, [], [])
-  revision = revise(text, recommended, everyone) else return "unchanged"
+  everyone = audience.gather(includes.parse(text, files), recommended.block, [], [])
+  revision = revise(text, files, recommended, everyone) else return "unchanged"
   revision.text.utf8_lossy().lines().filter(line => not line.is_blank()).join("; ")
 }
 
@@ -92,6 +95,52 @@ test "such a line is inserted if the other host leaves nothing open" {
   )
   expect revised("Host m; {own}", "Host t m*; {recommended}")
     == "Host m; {own}; Host t m*; {recommended}"
+}
+
+test "what an Include brings counts as part of the block that holds it" {
+  expect revised("Port 1; Include x", "Host t; User bob", "Host t; User ann")
+    == "Host t; User bob; Host *; Port 1; Include x"
+  expect revised("Include x; Host m; Host *", "Host t; User bob", "Host t; IdentityFile a")
+    == "Include x; Host m; Host t; User bob; Host *"
+  expect revised("Host m; Include x", "Host t; User bob", "Host t; User ann")
+    == "Host m; Include x; Host t; User bob"
+}
+
+test "a file that's included twice overrides the block only where it does so for the server" {
+  expect revised("Host m; Include x; Host *; Include x", "Host t m*; User bob", "User ann")
+    == "Host m; Include x; Host t m*; User bob; Host *; Include x"
+  file = "Host u; User bob; Include x; Host m; User cy"
+  expect revised("{file}; Host t; Include x", "Host t u m*; User bob", "User ann")
+    == "{file}; Host t u m*; User bob; Host t; Include x"
+}
+
+test "the block can't go between the lines that one Include brings" {
+  expect revised(
+    "Include x",
+    "Host t m*; User bob",
+    "Host m; User cy; Host *; User ann",
+  ) fails Conflict { host: ['m'], .. }
+}
+
+test "a host is protected even if its included block can't apply" {
+  included = each("Host m", "ProxyJump m")
+  expect revised("Host !*; Include x", "Host t m*; User bob", included) fails Conflict {
+    host: ['m'],
+    ..,
+  }
+}
+
+test "an included line that leaves something open is filled only where it applies" {
+  expect revised(
+    "Host m; Include x",
+    "Host t m*; RekeyLimit 1G 1h",
+    "Host *; RekeyLimit 1G",
+  ) fails Conflict { host: ['m'], .. }
+  expect revised(
+    "Host m; RekeyLimit 1G; Host u; Include x",
+    "Host t m*; RekeyLimit 1G 1h",
+    "Host *; RekeyLimit 1G 1h",
+  ) fails Conflict { host: ['m'], .. }
 }
 
 // The server t has a user, a port and two keys, and is recommended another user and a third key.

@@ -65,7 +65,7 @@ INCLUDERS = [
     "Include config", "Include middle", "Host w[12]\nInclude gone d/l*", "Include d/*",
     "Include bad ~ann config", "Match all\nInclude '\nInclude config", "Include own hard",
 ]
-for own, command, redirect in itertools.product(INCLUDERS, ["explain own"], REDIRECTS):
+for own, command, redirect in itertools.product(INCLUDERS, ["explain own", "insert own advice"], REDIRECTS):
     Path("own").write_text(own)
     line = f'"$PROGRAM" {command} --ssh-dir . {redirect.format("config")}'
     _, left_by_shell = run(TEXTS[1], f": {redirect.format('config')}")
