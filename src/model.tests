@@ -3,6 +3,7 @@ import ./audience
 import ./config
 import ./explain
 import ./hosts
+import ./includes
 import ./recommendation
 import ./resolve
 import ./revision
@@ -78,8 +79,8 @@ fn model(sections: [Section], name: Name) -> List<Line> {
 }
 
 // Returns the same, as the program reads it.
-fn actual(text: [u8], name: Name) -> List<Line> {
-  blocks = config.parse(text)
+fn actual(text: [u8], name: Name, files: includes.Files = Map()) -> List<Line> {
+  blocks = includes.parse(text, files)
   host = hosts.look_up([copy name.text.bytes], blocks)[0]
   values = resolve.effective(blocks, host).values().flat_map(group => group)
   lines = values.map(value => {
@@ -216,4 +217,146 @@ test "the same, for every file of three short blocks" {
       }
     }
   }
+}
+
+// Each file may include those after it, so there's no loop.
+type Item = line(Line) | host(Glob, Glob?) | include_next | include_rest
+type Items = List<Item> where it.size <= 6
+data Tree { own: Items, upper: Items, lower: Items }
+
+const file_names: List<Text> = ["own", "upper", "lower", "empty"]
+
+fn Item.targets(self, level: Int) -> List<Int> {
+  match self {
+    :include_next => [level + 1]
+    :include_rest => List.filled_by(file_names.size - level - 1, at => level + 1 + at)
+    else => []
+  }
+}
+
+fn Item.section(self) -> Section? {
+  :host(first, except) = self else return none
+  Section { first, second: none, except, lines: [] }
+}
+
+fn text_of(items: [Item], level: Int) -> Text {
+  items
+    .map(item => match item {
+      :line(line) => "{line.text}\n"
+      :host(_, _) => "{item.section()?.heading() else ""}\n"
+      else => "Include {item.targets(level).map(at => file_names[at]).join(" ")}\n"
+    })
+    .join("")
+}
+
+fn Tree.items(self, level: Int) -> List<Item> {
+  match level {
+    0 => @own
+    1 => @upper
+    2 => @lower
+    else => []
+  }
+}
+
+fn Tree.files(self) -> includes.Files {
+  var files: includes.Files = Map()
+  for level, name in file_names {
+    files[name.bytes] = [:file(name, text_of(@items(level), level).bytes)]
+  }
+
+  files
+}
+
+data Read { line: Line, place: Text, heading: Text }
+
+// Reads a line at a time, as ssh does, and returns those that apply.
+fn Tree.lines_for(self, name: Name, items: [Item], level: Int, holder: Str) -> List<Read> {
+  var found = List<Read>(), heading: Text = holder, is_active = true
+  for index, item in items {
+    if item.section() is some(section) {
+      heading = section.heading()
+      is_active = section.covers(name)
+    }
+
+    if not is_active { continue }
+    if item is :line(line) {
+      place = if level == 0 { "{index + 1}" } else { "{file_names[level]}:{index + 1}" }
+      found.push(Read { line, place, heading })
+    }
+
+    for target in item.targets(level) {
+      found.append(@lines_for(name, @items(target), target, heading))
+    }
+  }
+
+  found
+}
+
+fn Tree.model(self, own: [Item], name: Name) -> List<Line> {
+  lines = @lines_for(name, own, 0, "")
+  model(
+    lines.map(each => Section { first: :star, second: none, except: none, lines: [each.line] }),
+    name,
+  )
+}
+
+test "with included files, explain agrees with the model" (tree: Tree, name: Name) {
+  lines = tree.lines_for(name, tree.own, 0, "(top of file)")
+
+  // The rows are worked out for lines that are numbered in the order that they're read.
+  numbered = List.filled_by(lines.size, at => Numbered {
+    line: lines[at].line,
+    number: 1000 + at,
+    heading: lines[at].heading,
+  })
+
+  var rows = numbered
+    .sorted_by(row => numbered.find_where(other => other.line.setting == row.line.setting) else 0)
+    .map(row => model_row(row, numbered))
+  for at, each in lines {
+    rows = rows.map(row => row.replace("{1000 + at}", each.place))
+  }
+
+  blocks = includes.parse(text_of(tree.own, 0), tree.files())
+  report = explain.report(blocks, hosts.look_up([copy name.text.bytes], blocks)[0]).lines()
+  expect report[min(2, report.size)..].map(line => line.words().list().join(" ")) == rows
+}
+
+test "with included files, a revision is safe, and is only refused if no place is" (
+  tree: Tree,
+  line: Line,
+) {
+  // The block covers tilde and mail.
+  advice: List<Item> = [:host(:has_i, none), :line(line)]
+  others: List<Name> = [:tea, :mail]
+  own = tree.own
+  var candidates: List<List<Item>> = [own, advice + [:host(:star, none)] + own, own + advice]
+  for at, item in own {
+    if item is :host(_, _) { candidates.push(own[..at] + advice + own[at..]) }
+  }
+
+  has_safe_place = candidates.any(
+    after => tree.model(after, :tilde).has(line)
+      and others.all(name => tree.model(after, name) == tree.model(own, name))
+  )
+  is_cleared = line is :forward and tree.model(own, :tilde).has(:clear)
+
+  (text, files) = (text_of(own, 0), tree.files())
+  recommended = recommendation.parse(text_of(advice, 0))
+  blocks = includes.parse(text, files)
+  everyone = audience.gather(blocks, recommended.block, ["tilde".bytes], ["mail".bytes])
+  outcome = revision.revise(text, files, recommended, everyone) catch e {
+    match e {
+      revision.Conflict(_) => expect not has_safe_place and not is_cleared
+      revision.Cleared(_) => expect is_cleared
+      config.ParseError(mistake) => fail mistake
+    }
+
+    return
+  }
+
+  expect not is_cleared and (outcome is none) == tree.model(own, :tilde).has(line)
+  revised = outcome?.text else text.bytes
+  expect actual(revised, :tilde, files).has(line)
+  for name in others { expect actual(revised, name, files) == tree.model(own, name) }
 }

@@ -15,3 +15,24 @@ test "$(grep -c '^Settings for' report)" = 5000
 "$PROGRAM" insert config advice > revised 2> differences
 echo | cat hosts advice - defaults | cmp - revised
 grep -qF '(5000 checked)' differences
+
+# The same hosts, each in a file of its own.
+mkdir config.d
+split -l 5 -a 4 hosts config.d/
+printf 'Include config.d/*\n' > top
+cat top defaults > config
+
+"$PROGRAM" explain config --ssh-dir . > report
+test "$(grep -c '^  Port  *config.d/[a-z]*:3 ' report)" = 5000
+
+"$PROGRAM" insert config advice --ssh-dir . > revised 2> differences
+echo > blank
+cat top blank advice blank defaults | cmp - revised
+grep -qF '(5000 checked)' differences
+
+# Each of 15 files includes the next twice, so the 16th is read 32,768 times.
+for level in $(seq 15); do echo "Include f$((level + 1)) f$((level + 1))" > "f$level"; done
+echo 'Port 22' > f16
+echo 'Include f1' > config
+"$PROGRAM" explain config a --ssh-dir . > report
+test "$(grep -c 'repeats line f16:1' report)" = 32767
