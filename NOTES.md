@@ -2,7 +2,7 @@
 
 ## Open questions
 - **Should an Include's path be matched just as ssh matches it?** It's matched like a Host pattern, by glibc's fnmatch, so a backslash is an ordinary character and `[^a]` means `[!a]`. To OpenSSH 9.2, a backslash escapes the next character and `[^a]` is `^` or `a`. With either in a path, the two may read different files.
-- **Should a folder that can't be searched be skipped?** ssh passes over one in silence. Here it exits with 2, like a file that can't be read, since it might hide a host that rule 5 protects. A link that leads round in a circle does the same.
+- **Should a folder that can't be searched be skipped?** ssh passes over one in silence. Here it exits with 2, like a file that can't be read, since it might hide a host that rule 5 protects.
 
 ## Rules that must always hold
 1. For a single-valued setting, the first block that matches my host and sets it wins.
@@ -30,6 +30,7 @@
 - A host's name on the command line can't have `user@`.
 - Another host's forwards are compared even if they're cleared, so giving it one more is a change.
 - In an Include's path, only a leading `~` is special, and `~` alone is the home folder. An empty `$HOME` counts as unset. Wildcards in `$HOME` or `--ssh-dir` are ordinary characters.
+- A link that leads round in a circle is a file that can't be read, as in ssh. Part of the way along a path, it names nothing.
 - A `[` that isn't closed isn't a wildcard in a path. As in ssh, `.*` matches the folders `.` and `..` too.
 - An Include is followed, and its mistakes are refused, even in a block that can't apply. One that brings no file doesn't go deeper.
 - A line in a file that's included twice gets each of its warnings once.

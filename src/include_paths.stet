@@ -71,7 +71,7 @@ fn home(folders: Folders) -> List<u8> {
 // Returns the names that one part of a path stands for in a folder.
 fn names_for(part: Word, folder: [u8]) -> List<CString> {
   path = path_of(folder)
-  if io.stat(path)?.kind != :folder { return [] }
+  if not is_folder(path) { return [] }
   if not has_wildcard(part) { return [part] }
 
   var names = List<CString>()
@@ -87,6 +87,11 @@ fn names_for(part: Word, folder: [u8]) -> List<CString> {
   }
 
   matching
+}
+
+// Links that lead round in a circle are invalid, and have nothing below them.
+fn is_folder(path: Path) -> Bool {
+  (io.stat(path)?.kind == :folder) catch io.Error { reason: :invalid, .. } { false }
 }
 
 // The member's own files choose what's read, as they do for ssh.

@@ -45,6 +45,7 @@ test "a path may name nothing" {
 test "a link is followed on the way, and found even if it dangles" {
   file_details.make_symlink("/etc", "/h/.ssh/linked")
   file_details.make_symlink("/gone", "/h/.ssh/lost")
+  file_details.make_symlink("loop", "/h/.ssh/loop")
   expect found("l*/*") == "linked/shared" and found("lost") == "lost"
 }
 
