@@ -1,4 +1,5 @@
 // Decides which blocks apply to a host. fnmatch matches single patterns, and negation is done here.
+import hint
 import ./config { Block, Pattern }
 import ./fnmatch { Fnmatch }
 import ./syntax { Word }
@@ -38,12 +39,19 @@ pub fn look_up(names: [Word], blocks: [Block]) -> List<Host> {
   found
 }
 
-pub fn applies(block: Block, host: Host) -> Bool {
-  matches(block.patterns, host) and block.within.all(patterns => matches(patterns, host))
+// This runs for each block and each host, where a call would add a quarter to a large file's time.
+pub inline fn applies(block: Block, host: Host) -> Bool {
+  matches(block.patterns, host) and is_reached(block, host)
+}
+
+// Whether the block of every Include that leads to this one takes in the host.
+fn is_reached(block: Block, host: Host) -> Bool {
+  hint.no_inline()
+  block.within.all(patterns => matches(patterns, host))
 }
 
 // Whether a Host line with these patterns takes in the host.
-fn matches(patterns: [Pattern], host: Host) -> Bool {
+inline fn matches(patterns: [Pattern], host: Host) -> Bool {
   // A negated pattern keeps a host out, wherever it is on the line.
   claim every pattern in patterns {
     if pattern.is_negated and host.matched.has(pattern.glob) { not result }

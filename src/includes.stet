@@ -17,9 +17,10 @@ pub fn parse(text: [u8], files: Files) -> List<Block> { follow(config.parse(text
 // Returns the blocks with each Include followed. One that holds an Include is split into several,
 // which all have its Host line.
 pub fn follow(take blocks: List<Block>, files: Files, levels: Int = max_levels) -> List<Block> {
+  if not blocks.any(has_include) { return blocks }
   var followed = List<Block>()
   for block in take blocks {
-    if block.settings.any(setting => setting.is_include()) {
+    if has_include(block) {
       followed.append(split(block, files, levels))
     } else {
       followed.push(block)
@@ -28,6 +29,8 @@ pub fn follow(take blocks: List<Block>, files: Files, levels: Int = max_levels) 
 
   followed
 }
+
+fn has_include(block: Block) -> Bool { block.settings.any(setting => setting.is_include()) }
 
 fn split(block: Block, files: Files, levels: Int) -> List<Block> {
   // This comes first, so that its names are listed even if it has no line of its own.

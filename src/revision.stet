@@ -220,6 +220,7 @@ fn lowest_place(
   })
 
   for index, holder in own {
+    if not servers.any(server => hosts.applies(holder, server)) { continue }
     for block in includes.follow([holder], files) {
       // A file may be included twice, and override the recommendation only the second time.
       for at, server in servers {
