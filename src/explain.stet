@@ -82,12 +82,18 @@ fn sources(blocks: [Block], host: Host) -> List<Source> {
   var found = List<Source>(), taken = Set<resolve.Slot>()
   for index, block in blocks {
     invariant found.map(source => source.setting) == resolve.matching_lines(blocks[..index], host)
+    invariant is_traced(found, taken, lines, clearing)
 
     if not hosts.applies(block, host) { continue }
     for done, setting in block.settings {
       invariant found.map(source => source.setting)
         == resolve.matching_lines(blocks[..index], host) + block.settings[..done]
+      invariant is_traced(found, taken, lines, clearing)
 
+      spec at = found.size
+      proof is_next_line(blocks, host, index, done)
+      prove at < lines.size and lines[at] == setting
+      proof effect_is_right(lines, at, clearing)
       slot = resolve.slot_of(setting.value)
       rival = if taken.has(slot) { winners.get(slot) } else { none }
       found.push(Source { setting, block: index, effect: effect(setting, rival, clearing) })
@@ -96,6 +102,42 @@ fn sources(blocks: [Block], host: Host) -> List<Source> {
   }
 
   found
+}
+
+// Whether the first of `lines` have their effects, and `taken` has just their slots.
+spec fn is_traced(
+  found: [Source],
+  taken: Set<resolve.Slot>,
+  lines: [Setting],
+  clearing: Place?,
+) -> Bool {
+  found.size <= lines.size
+    and (every at, source in found {
+      source.effect == effect_below(lines[..at], source.setting, clearing)
+    })
+    and every slot: resolve.Slot {
+      taken.has(slot) == (resolve.first_in(lines[..found.size], slot) is not none)
+    }
+}
+
+proof fn is_next_line(blocks: [Block], host: Host, index: Int, done: Int) {
+  require 0 <= index < blocks.size and 0 <= done < blocks[index].settings.size
+  require hosts.applies(blocks[index], host)
+
+  spec lines = resolve.matching_lines(blocks, host)
+  spec at = resolve.matching_lines(blocks[..index], host).size + done
+  claim at < lines.size and lines[at] == blocks[index].settings[done]
+
+  if index < blocks.size - 1 { is_next_line(blocks[..blocks.size - 1], host, index, done) }
+}
+
+proof fn effect_is_right(lines: [Setting], at: Int, clearing: Place?) {
+  require 0 <= at < lines.size
+
+  spec slot = resolve.slot_of(lines[at].value)
+  spec rival = resolve.first_in(lines[..at], slot)
+  claim rival is none or rival == resolve.first_in(lines, slot)
+  claim effect(lines[at], rival, clearing) == effect_below(lines[..at], lines[at], clearing)
 }
 
 // `rival` is the line above that has taken the setting's slot.

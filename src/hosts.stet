@@ -19,17 +19,13 @@ pub fn look_up(names: [Word], blocks: [Block]) -> List<Host> {
   // fnmatch is asked about every pattern, and each host has just the matches that it reported.
   claim any Fnmatch.match_all(asked_globs, asked_names) returned answers {
     asked_names == names
-      and blocks.all(block => block.patterns.all(pattern => asked_globs.has(pattern.glob)))
-      and blocks.all(
-        block => block.within.all(line => line.all(pattern => asked_globs.has(pattern.glob)))
-      )
+      and has_every_pattern(asked_globs, blocks)
       and every index, host in result {
         every at, glob in asked_globs { host.matched.has(glob) == answers[index].has(at) }
       }
   }
 
-  outer = blocks.flat_map(block => block.within).flat_map(patterns => patterns)
-  globs = Set.of((patterns_of(blocks) + outer).map(pattern => pattern.glob)).keys()
+  globs = globs_of(blocks)
   var found = List<Host>()
   for index, positions in Fnmatch.match_all(globs, names) {
     matched = Set.of(positions.map(at => globs[at]))
@@ -37,6 +33,40 @@ pub fn look_up(names: [Word], blocks: [Block]) -> List<Host> {
   }
 
   found
+}
+
+spec fn has_every_pattern(globs: [Word], blocks: [Block]) -> Bool {
+  blocks.all(block => block.patterns.all(pattern => globs.has(pattern.glob)))
+    and blocks.all(block => block.within.all(line => line.all(pattern => globs.has(pattern.glob))))
+}
+
+fn globs_of(blocks: [Block]) -> List<Word> {
+  claim has_every_pattern(result, blocks) and result.all_distinct(glob => glob)
+
+  var globs = Set<Word>()
+  for done, block in blocks {
+    invariant has_every_pattern(globs.keys(), blocks[..done])
+
+    add_globs(edit globs, block.patterns)
+    for at, line in block.within {
+      invariant has_every_pattern(globs.keys(), blocks[..done])
+      invariant block.patterns.all(pattern => globs.has(pattern.glob))
+      invariant block.within[..at].all(each => each.all(pattern => globs.has(pattern.glob)))
+
+      add_globs(edit globs, line)
+    }
+  }
+
+  globs.keys()
+}
+
+fn add_globs(edit globs: Set<Word>, patterns: [Pattern]) {
+  claim patterns.all(pattern => globs.has(pattern.glob))
+  claim every glob: Word {
+    if (old globs).has(glob) { globs.has(glob) }
+  }
+
+  for pattern in patterns { globs.add(pattern.glob) }
 }
 
 // This runs for each block and each host, where a call would add a quarter to a large file's time.
