@@ -44,6 +44,38 @@ spec fn lines_from(host: Host, lines: [Setting], files: Files, levels: Int) -> [
   earlier + lines_for(host, named_by(last, files), files, levels - 1)
 }
 
+// What can name a host.
+spec type Part = pattern(Pattern) | line(Setting)
+
+spec fn has_part(block: Block, part: Part) -> Bool {
+  match part {
+    :pattern(pattern) => block.patterns.has(pattern)
+    :line(line) => block.settings.has(line) and not line.is_include()
+  }
+}
+
+// Whether these blocks have the part, or any file that they lead to, whichever hosts they apply to.
+spec fn is_anywhere(part: Part, blocks: [Block], files: Files, levels: Int) -> Bool {
+  decreases (max(levels, 0), 1, blocks.size)
+
+  last = blocks.last() else return false
+  is_anywhere(part, blocks[..blocks.size - 1], files, levels)
+    or has_part(last, part)
+    or is_brought(part, last.settings, files, levels)
+}
+
+spec fn is_brought(part: Part, lines: [Setting], files: Files, levels: Int) -> Bool {
+  decreases (max(levels, 0), 0, lines.size)
+
+  last = lines.last() else return false
+  is_brought(part, lines[..lines.size - 1], files, levels)
+    or (last.is_include()
+      and levels > 0
+      and is_anywhere(part, named_by(last, files), files, levels - 1))
+}
+
+spec fn is_in(part: Part, blocks: [Block]) -> Bool { blocks.any(block => has_part(block, part)) }
+
 // Returns the blocks of a file and of all that it includes, in the order that they're read.
 pub fn parse(text: [u8], files: Files) -> List<Block> { follow(config.parse(text), files) }
 
@@ -56,7 +88,20 @@ pub fn follow(take blocks: List<Block>, files: Files, levels: Int = max_levels) 
     }
   }
 
+  // No file's Host line or ProxyJump is lost, so each host that one names can be protected.
+  claim if succeeds {
+    every part: Part {
+      is_in(part, result) == is_anywhere(part, old blocks, files, levels)
+    }
+  }
+
   if not blocks.any(has_include) {
+    prove every part: Part {
+      is_in(part, blocks) == is_anywhere(part, blocks, files, levels)
+    } by {
+      plain_blocks_have_all(part, blocks, files, levels)
+    }
+
     prove every host: Host {
       matching_lines(blocks, host) == lines_for(host, blocks, files, levels)
     } by {
@@ -72,6 +117,10 @@ pub fn follow(take blocks: List<Block>, files: Files, levels: Int = max_levels) 
       matching_lines(followed, host) == lines_for(host, (old blocks)[..done], files, levels)
     }
 
+    invariant every part: Part {
+      is_in(part, followed) == is_anywhere(part, (old blocks)[..done], files, levels)
+    }
+
     if has_include(block) {
       followed.append(split(block, files, levels))
     } else {
@@ -79,6 +128,10 @@ pub fn follow(take blocks: List<Block>, files: Files, levels: Int = max_levels) 
         lines_from(host, block.settings, files, levels) == block.settings
       } by {
         plain_lines_stay(host, block.settings, files, levels)
+      }
+
+      prove every part: Part { not is_brought(part, block.settings, files, levels) } by {
+        plain_lines_bring_nothing(part, block.settings, files, levels)
       }
 
       followed.push(block)
@@ -98,6 +151,13 @@ fn split(block: Block, files: Files, levels: Int) -> List<Block> {
     }
   }
 
+  claim if succeeds {
+    every part: Part {
+      is_in(part, result)
+        == (has_part(block, part) or is_brought(part, block.settings, files, levels))
+    }
+  }
+
   // This comes first, so that its names are listed even if it has no line of its own.
   holder = Block { ..block, settings: [] }
   var parts: List<Block> = [holder]
@@ -109,6 +169,12 @@ fn split(block: Block, files: Files, levels: Int) -> List<Block> {
         } else {
           []
         }
+    }
+
+    invariant every part: Part {
+      is_in(part, parts)
+        == (has_part(Block { ..block, settings: block.settings[..done] }, part)
+          or is_brought(part, block.settings[..done], files, levels))
     }
 
     if setting.is_include() {
@@ -162,8 +228,18 @@ fn all_inside(holder: Block, included: [Block]) -> List<Block> {
       == if applies(holder, host) { matching_lines(included, host) } else { [] }
   }
 
+  claim every part: Part {
+    (has_part(holder, part) or is_in(part, result))
+      == (has_part(holder, part) or is_in(part, included))
+  }
+
   var blocks = List<Block>()
   for done, inner in included {
+    invariant every part: Part {
+      (has_part(holder, part) or is_in(part, blocks))
+        == (has_part(holder, part) or is_in(part, included[..done]))
+    }
+
     invariant every host: Host {
       matching_lines(blocks, host)
         == if applies(holder, host) { matching_lines(included[..done], host) } else { [] }
@@ -206,5 +282,24 @@ proof fn plain_lines_stay(host: Host, lines: [Setting], files: Files, levels: In
 
   if not lines.is_empty() {
     plain_lines_stay(host, lines[..lines.size - 1], files, levels)
+  }
+}
+
+proof fn plain_blocks_have_all(part: Part, blocks: [Block], files: Files, levels: Int) {
+  require blocks.all(block => block.settings.all(line => not line.is_include()))
+  claim is_anywhere(part, blocks, files, levels) == is_in(part, blocks)
+
+  if blocks.last() is some(last) {
+    plain_blocks_have_all(part, blocks[..blocks.size - 1], files, levels)
+    plain_lines_bring_nothing(part, last.settings, files, levels)
+  }
+}
+
+proof fn plain_lines_bring_nothing(part: Part, lines: [Setting], files: Files, levels: Int) {
+  require lines.all(line => not line.is_include())
+  claim not is_brought(part, lines, files, levels)
+
+  if not lines.is_empty() {
+    plain_lines_bring_nothing(part, lines[..lines.size - 1], files, levels)
   }
 }
