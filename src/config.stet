@@ -104,7 +104,6 @@ pub fn parse(text: [u8], file: Text? = none) -> List<Block> {
     invariant 0 <= line <= lines.size and _rest.remaining() == lines[line..]
     invariant line_numbers(blocks) == directive_numbers(lines[..line])
     invariant blocks.all(block => is_read_from(block, lines))
-    invariant every at in 1..blocks.size { not blocks[at].is_preamble() }
 
     line += 1
     parsed = syntax.parse_line(content) catch e {

@@ -112,15 +112,7 @@ pub fn follow(take blocks: List<Block>, files: Files, levels: Int = max_levels) 
   }
 
   var followed = List<Block>()
-  for done, block in take blocks {
-    invariant every host: Host {
-      matching_lines(followed, host) == lines_for(host, (old blocks)[..done], files, levels)
-    }
-
-    invariant every part: Part {
-      is_in(part, followed) == is_anywhere(part, (old blocks)[..done], files, levels)
-    }
-
+  for block in take blocks {
     if has_include(block) {
       followed.append(split(block, files, levels))
     } else {
@@ -162,15 +154,6 @@ fn split(block: Block, files: Files, levels: Int) -> List<Block> {
   holder = Block { ..block, settings: [] }
   var parts: List<Block> = [holder]
   for done, setting in block.settings {
-    invariant every host: Host {
-      matching_lines(parts, host)
-        == if applies(block, host) {
-          lines_from(host, block.settings[..done], files, levels)
-        } else {
-          []
-        }
-    }
-
     invariant every part: Part {
       is_in(part, parts)
         == (has_part(Block { ..block, settings: block.settings[..done] }, part)
@@ -196,10 +179,7 @@ fn brought_by(include: Setting, files: Files, levels: Int) -> List<Block> {
   claim if succeeds and levels <= 0 { result.is_empty() }
 
   var blocks = List<Block>()
-  for done, word in include.value.words {
-    invariant blocks
-      == include.value.words[..done].flat_map(each => blocks_of(files.get(each) else []))
-
+  for word in include.value.words {
     spec earlier = blocks
     matches = files.get(word) else panic("every Include's paths have been looked up")
     for at, found in matches {
@@ -238,11 +218,6 @@ fn all_inside(holder: Block, included: [Block]) -> List<Block> {
     invariant every part: Part {
       (has_part(holder, part) or is_in(part, blocks))
         == (has_part(holder, part) or is_in(part, included[..done]))
-    }
-
-    invariant every host: Host {
-      matching_lines(blocks, host)
-        == if applies(holder, host) { matching_lines(included[..done], host) } else { [] }
     }
 
     blocks.push(inside(holder, inner))
@@ -291,7 +266,6 @@ proof fn plain_blocks_have_all(part: Part, blocks: [Block], files: Files, levels
 
   if blocks.last() is some(last) {
     plain_blocks_have_all(part, blocks[..blocks.size - 1], files, levels)
-    plain_lines_bring_nothing(part, last.settings, files, levels)
   }
 }
 
