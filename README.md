@@ -53,8 +53,9 @@ new one, as in `ssh -G -F config.new tilde.club`, and then move it into place. T
 overwrite your file.
 
 **Don't redirect onto the file itself,** since `>` empties it before `untangle` starts. If either
-output is your file, by any name or link, both commands write nothing to it and exit with 2, with
-no message if it's standard error. That can't bring back what the shell emptied.
+output is your file or one that it includes, by any name or link, both commands write nothing to it
+and exit with 2, with no message if it's standard error. That can't bring back what the shell
+emptied. `--help`, and mistakes found before that file is known, may still be written to it.
 
 The block goes above the first one that matches the server, or lower if that spares another host,
 or last if none matches. If settings above your first Host line would override it, it goes above
@@ -68,17 +69,51 @@ forward counts as absent.
 - Write `-` for the recommended file to paste it in.
 - The server's names are those that the recommended Host line gives in full. `--server HOST` adds
   one that it only matches by a wildcard.
-- Each host that a `ProxyJump` line names, in either file, is protected and counted like a listed
-  one, unless it's the server. `ProxyCommand` isn't searched, and a name with `%` is passed over.
+- Each host that a `ProxyJump` line names, in any of the files, is protected and counted like a
+  listed one, unless it's the server. `ProxyCommand` isn't searched, and a name with `%` is passed
+  over.
 - `--keep HOST` protects any other host, such as one that only a wildcard matches, or one that a
   `ProxyCommand` goes through.
 
 It exits with 1 if there's no safe place or a forward would be cleared, 2 for input that it can't
 use, and 3 if output was lost.
 
+## Included files
+
+    $ cat ssh/config
+    Include config.d/*
+
+    Host tilde.club
+      User newbie
+    $ untangle explain ssh/config tilde.club --ssh-dir ssh
+    Settings for tilde.club:
+      SETTING             LINE  BLOCK            EFFECT                              VALUE
+      User     config.d/work:2  Host *           wins                                ann
+      User                   4  Host tilde.club  overridden by line config.d/work:2  newbie
+
+Both commands follow `Include`. Each word of the line is a path, and `~/` stands for `$HOME`. A
+relative one starts from `~/.ssh`, even in an included file, or from the `--ssh-dir` that you give.
+`*`, `?` and `[…]` work in any part of it, but never match a name's leading dot, and the matches are
+read in byte order. Links are followed. Folders and dangling links are skipped, and so is a path
+that names nothing, with a warning unless it has a wildcard.
+
+Included lines count at the place of their Include. Those above a file's first Host line belong to
+the block that holds the Include, and its Host blocks apply only where that block does too. Names on
+Host lines and jump hosts count in every file, even where their block can't apply.
+
+`insert` takes all the files into account, but revises only the one that you name. What an Include
+brings counts as part of the block that holds it. So here the recommended block would go above the
+Include, which would get a `Host *` line.
+
+These exit with 2: going more than 16 files below yours, as a loop does; a file that can't be read
+or a folder that can't be searched; an empty path; a path with `~name`, `%` or `${`; and needing
+`$HOME` when it's unset.
+
 ## The simple form
-It reads Host lines, settings (`Key value` or `Key=value`, with quotes) and comments. It refuses
-`Match`, `Include`, `SendEnv -NAME` and turning on `CanonicalizeHostname`, which change what applies.
+It reads Host lines, settings (`Key value` or `Key=value`, with quotes), `Include` and comments. In
+any file, it refuses `Match`, `SendEnv -NAME` and turning on `CanonicalizeHostname`, which change
+what applies.
+
 Patterns are matched by glibc's fnmatch, so `[0-9]` works here but not in OpenSSH, and gets a warning.
 With `Host web[12]` in your file, a wildcard can pass the check and still change `web1` in OpenSSH.
 
@@ -87,6 +122,7 @@ unknown keyword, a value that ssh can't read, or a control character. It's also 
 - A name or a value that isn't valid UTF-8, or has a no-break space or other unseen character.
   Comments and your own file may have those.
 - `StreamLocalBindMask` or `SyslogFacility`, which OpenSSH 9.2 applies to every host.
+- `Include`.
 - `IgnoreUnknown`, which would shut out your own. It belongs at the top of your file.
 
 The program doesn't know which ssh you have, and goes by Debian's OpenSSH 9.2. A newer keyword, a
@@ -104,20 +140,28 @@ new block.
 **No setting is followed through to those that it acts on,** except from `ClearAllForwardings` to
 the three kinds of forward. For example, ssh also has it turn off `Tunnel`, and that isn't shown.
 
+**An Include's path is matched by fnmatch too.** So a backslash is an ordinary character, where ssh
+takes it as an escape, and `[^a]` means `[!a]`, where ssh takes it as `^` or `a`. ssh also refuses
+an included file that others can write to, which isn't checked here.
+
 ## How sure it is
-**Proved,** given how each line splits into words, the lists of keywords, and what fnmatch reports:
-- Every line that isn't blank or a comment is read once, into the block that it's in, with its own
-  number.
-- A block applies to a host just when one of its patterns matches and none of its `!` patterns does.
-  The lines above the first Host line apply to all.
+**Proved,** given how each line splits into words, the lists of keywords, what fnmatch reports, and
+which files each Include's paths name:
+- Every line that isn't blank or a comment is read once each time its file is, into the block that
+  it's in, with its own file and number.
+- A Host line takes in a host just when one of its patterns matches and none of its `!` patterns
+  does. The lines above your first Host line apply to all.
+- An included line applies to a host just when its own block does, and so does the block of every
+  Include that leads to it. It counts at the place of its Include, down to 16 files below yours.
 - A single-valued setting comes from the first matching block that has it. A setting that
   accumulates gets each different value of every matching block, in the file's order. No value comes
   from a block that doesn't apply.
 - `explain` traces every line that applies, and is right about whether it wins, adds, repeats, is
   overridden or is cleared, and by which line. Turning that into the printed table is only tested.
-- `insert` checks every host that either file names in full, every host that's found on a
-  `ProxyJump` line, and every `--keep` and `--server`. Each is matched against every pattern of both
-  files, and only the server's names may change. Finding the hosts on such a line is only tested.
+- `insert` checks every host that your file, an included one or the recommendation names in full,
+  every host that's found on a `ProxyJump` line of theirs, and every `--keep` and `--server`. Each
+  is matched against every pattern of them all, and only the server's names may change. Finding the
+  hosts on such a line is only tested.
 - A revision is every byte of the old file, in order, with the pasted lines added in one place. The
   only other additions are line endings, blank lines and perhaps a `Host *` line.
 - What `insert` writes to standard output is that revision, once, or your file unchanged just when
@@ -125,8 +169,8 @@ the three kinds of forward. For example, ssh also has it turn off `Tunnel`, and 
 - In the file that `insert` prints, no recommended forward is cleared for any of the server's names.
 - Every name and value of a recommendation that's accepted is valid UTF-8.
 
-**Checked on every run,** by reading the revised file afresh, with a proof that the check is right
-and that no revision is printed without it:
+**Checked on every run,** by reading the revised file afresh with those that it includes, with a
+proof that the check is right and that no revision is printed without it:
 - The server gets every recommended value and gains nothing else. It loses only the single values
   that those replace, and its other keys and forwards keep their order. That compares lines, so a
   recommended `ClearAllForwardings` may still clear your own forwards, or bring them back.
@@ -139,14 +183,17 @@ and that no revision is printed without it:
   there would be shared by the proofs and the check.
 - The C code that calls fnmatch, reading the files and the command line, and which hosts `explain`
   reports on.
-- Noticing that an output is your own file.
+- Finding, naming and reading the files that an Include's paths stand for, refusing to go deeper
+  than 16, and which Host line `explain` shows for an included line.
+- Noticing that an output is one of your files.
 - That ssh can read the revised file. The proofs and the check take a value to be any text.
 - That good input is accepted and bad input refused, where the block goes, and that a safe place is
   found whenever there is one. The proofs would allow a program that refused everything.
 - Leaving cleared forwards out of the differences, and which line a refusal names.
 - The wording of reports, differences and warnings, and that they pass on no control characters.
 
-The tests compare the program with a plain model and with `ssh -G` on generated files, and ask
-`ssh -G` about each keyword, with good and damaged values. Those that need ssh are skipped if it
-isn't installed. The proofs are about the spec's rules, and OpenSSH 9.2 departs from them for some
-values of the seven settings above. That `insert` allows for those is only tested.
+The tests compare the program with a plain model and with `ssh -G` on generated files, with and
+without Includes. They ask `ssh -G` about each kind of path, and about each keyword, with good and
+damaged values. Those that need ssh are skipped if it isn't installed. The proofs are about the
+spec's rules, and OpenSSH 9.2 departs from them for some values of the seven settings above. That
+`insert` allows for those is only tested.

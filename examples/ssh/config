@@ -1,0 +1,4 @@
+Include config.d/*
+
+Host tilde.club
+  User newbie

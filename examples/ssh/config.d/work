@@ -1,0 +1,2 @@
+Host *
+  User ann
