@@ -13,21 +13,33 @@ pub data Place { file: Text?, line: Int }
 pub data Setting { value: Value, line: Int, file: Text? = none }
 
 // Settings above the first Host line make a block too. It has no patterns, and `line` is that of
-// its first setting. For a block of an included file, `within` has the patterns of each block whose
-// Include leads to it.
+// its first setting. `origin` is none for a block of the file that was given, and is boxed because
+// small blocks are quicker to search.
 pub data Block {
   patterns: List<Pattern>,
   line: Int,
-  file: Text? = none,
   settings: List<Setting> = [],
-  within: List<List<Pattern>> = [],
+  origin: Box<Origin>? = none,
 }
+
+// `within` has the patterns of each block whose Include leads to this one.
+pub data Origin { file: Text?, within: List<List<Pattern>> = [] }
 
 pub data ParseError { line: Int, file: Text? = none, reason: Text }
 
 pub fn Setting.place(self) -> Place { Place { file: @file, line: @line } }
 
 pub fn Setting.is_include(self) -> Bool { @value.keyword == "include" }
+
+pub fn Block.file(self) -> Text? { @origin?.file }
+
+pub fn Block.within(self) -> [List<Pattern>] {
+  if @origin is some(origin) { origin.within } else { [] }
+}
+
+fn origin_in(file: Text?) -> Box<Origin>? {
+  if file is none { none } else { Box.of(Origin { file }) }
+}
 
 pub fn Block.is_preamble(self) -> Bool { @patterns.is_empty() }
 
@@ -79,8 +91,8 @@ spec fn is_setting_line(lines: [[u8]], setting: Setting) -> Bool {
 }
 
 spec fn is_in_file(block: Block, file: Text?) -> Bool {
-  block.file == file
-    and block.within.is_empty()
+  block.file() == file
+    and block.within().is_empty()
     and block.settings.all(setting => setting.file == file)
 }
 
@@ -112,7 +124,12 @@ pub fn parse(text: [u8], file: Text? = none) -> List<Block> {
 
     directive = parsed else continue
     if directive.keyword.equals_no_case_ascii("Host") {
-      blocks.push(Block { patterns: directive.words.map(parse_pattern), line, file })
+      blocks.push(Block {
+        patterns: directive.words.map(parse_pattern),
+        line,
+        origin: origin_in(file),
+      })
+
       continue
     }
 
@@ -131,7 +148,7 @@ fn add_to_last(edit blocks: List<Block>, setting: Setting) {
   claim line_numbers(blocks) == line_numbers(old blocks) + [setting.line]
 
   if blocks.is_empty() {
-    blocks.push(Block { patterns: [], line: setting.line, file: setting.file })
+    blocks.push(Block { patterns: [], line: setting.line, origin: origin_in(setting.file) })
   }
 
   blocks[blocks.size - 1].settings.push(setting)

@@ -37,7 +37,9 @@ pub fn look_up(names: [Word], blocks: [Block]) -> List<Host> {
 
 spec fn has_every_pattern(globs: [Word], blocks: [Block]) -> Bool {
   blocks.all(block => block.patterns.all(pattern => globs.has(pattern.glob)))
-    and blocks.all(block => block.within.all(line => line.all(pattern => globs.has(pattern.glob))))
+    and blocks.all(
+      block => block.within().all(line => line.all(pattern => globs.has(pattern.glob)))
+    )
 }
 
 fn globs_of(blocks: [Block]) -> List<Word> {
@@ -48,10 +50,10 @@ fn globs_of(blocks: [Block]) -> List<Word> {
     invariant has_every_pattern(globs.keys(), blocks[..done])
 
     add_globs(edit globs, block.patterns)
-    for at, line in block.within {
+    for at, line in block.within() {
       invariant has_every_pattern(globs.keys(), blocks[..done])
       invariant block.patterns.all(pattern => globs.has(pattern.glob))
-      invariant block.within[..at].all(each => each.all(pattern => globs.has(pattern.glob)))
+      invariant block.within()[..at].all(each => each.all(pattern => globs.has(pattern.glob)))
 
       add_globs(edit globs, line)
     }
@@ -77,7 +79,7 @@ pub inline fn applies(block: Block, host: Host) -> Bool {
 // Whether the block of every Include that leads to this one takes in the host.
 fn is_reached(block: Block, host: Host) -> Bool {
   hint.no_inline()
-  block.within.all(patterns => matches(patterns, host))
+  block.within().all(patterns => matches(patterns, host))
 }
 
 // Whether a Host line with these patterns takes in the host.

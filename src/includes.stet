@@ -1,5 +1,5 @@
 // Puts the lines of included files in the place of each Include.
-import ./config { Block, ParseError, Pattern, Setting }
+import ./config { Block, Origin, ParseError, Pattern, Setting }
 import ./hosts { Host, applies }
 import ./resolve { matching_lines }
 import ./syntax { Word }
@@ -234,9 +234,11 @@ fn inside(holder: Block, inner: Block) -> Block {
   }
 
   if inner.is_preamble() {
-    Block { ..holder, settings: inner.settings, within: holder.within + inner.within }
+    origin = Origin { file: holder.file(), within: holder.within() + inner.within() }
+    Block { ..holder, settings: inner.settings, origin: Box.of(origin) }
   } else {
-    Block { ..inner, within: holder.within + [holder.patterns] + inner.within }
+    within = holder.within() + [holder.patterns] + inner.within()
+    Block { ..inner, origin: Box.of(Origin { file: inner.file(), within }) }
   }
 }
 

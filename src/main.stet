@@ -242,7 +242,7 @@ fn mistake_in(file: Input, mistake: config.ParseError) -> Failure {
 fn warn_of_brackets(file: Input, blocks: [Block]) {
   places = blocks
     .filter(block => block.patterns.any(pattern => pattern.glob.has('[')))
-    .map(block => Place { file: block.file, line: block.line })
+    .map(block => Place { file: block.file(), line: block.line })
 
   // Several blocks have the same Host line if it holds an Include, or its file is included twice.
   for place in Set.of(places) {

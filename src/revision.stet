@@ -28,7 +28,7 @@ pub fn revise(
   claim if succeeds { is_right(result, text, files, recommended, audience) }
 
   own = config.parse(text)
-  blocks = includes.follow(own, files)
+  blocks = includes.parse(text, files)
   if cleared_forwards(blocks, recommended.block, audience.servers) is some(cleared) { fail cleared }
   if audience.servers.all(server => has_all(blocks, recommended.block, server)) {
     proof clearing_is_foreseen(blocks, blocks, recommended.block, audience.servers)
