@@ -73,6 +73,9 @@ fn add_globs(edit globs: Set<Word>, patterns: [Pattern]) {
 
 // This runs for each block and each host, where a call would add a quarter to a large file's time.
 pub inline fn applies(block: Block, host: Host) -> Bool {
+  claim result
+    == (matches(block.patterns, host) and every line in block.within() { matches(line, host) })
+
   matches(block.patterns, host) and is_reached(block, host)
 }
 
