@@ -96,9 +96,7 @@ fn with_jump_hosts(names: [Word], blocks: [Block]) -> List<Word> {
   }
 
   jumps = blocks.flat_map(block => block.settings.flat_map(setting => hops_of(setting.value)))
-  prove every name: Word { jumps.has(name) == is_jump_host(blocks, name) } by {
-    unfold is_jump_host(blocks, name)
-  }
+  prove every name: Word { jumps.has(name) == is_jump_host(blocks, name) }
 
   Set.of(names + jumps).keys()
 }

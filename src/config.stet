@@ -114,6 +114,8 @@ pub fn parse(text: [u8], file: Text? = none) -> List<Block> {
   spec lines = text.parts('\n')
   for content in text.split('\n') {
     invariant 0 <= line <= lines.size and _rest.remaining() == lines[line..]
+
+    // The blocks have just the lines so far.
     invariant line_numbers(blocks) == directive_numbers(lines[..line])
     invariant blocks.all(block => is_read_from(block, lines))
 
