@@ -1,5 +1,4 @@
 // Decides which blocks apply to a host. fnmatch matches single patterns, and negation is done here.
-import hint
 import ./config { Block, Pattern }
 import ./fnmatch { Fnmatch }
 import ./syntax { Word }
@@ -81,7 +80,6 @@ pub inline fn applies(block: Block, host: Host) -> Bool {
 
 // Whether the block of every Include that leads to this one takes in the host.
 fn is_reached(block: Block, host: Host) -> Bool {
-  hint.no_inline()
   block.within().all(patterns => matches(patterns, host))
 }
 
