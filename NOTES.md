@@ -1,8 +1,7 @@
 # Notes
 
 ## Open questions
-- **Should an Include's path be matched just as ssh matches it?** It's matched like a Host pattern, by glibc's fnmatch, so a backslash is an ordinary character and `[^a]` means `[!a]`. To OpenSSH 9.2, a backslash escapes the next character and `[^a]` is `^` or `a`. With either in a path, the two may read different files.
-- **Should a folder that can't be searched be skipped?** ssh passes over one in silence. Here it exits with 2, like a file that can't be read, since it might hide a host that rule 5 protects.
+- **Should `--output` ever replace my own file?** The ticket says that a FILE that exists is replaced, but rule 6 outranks it. So FILE is refused if it's my file or an included one. It's also refused if an Include would bring it once it's there, as with `Include config.d/*` and `--output config.d/new`, since ssh would start to read it at once.
 
 ## Rules that must always hold
 1. For a single-valued setting, the first block that matches my host and sets it wins.
@@ -14,6 +13,9 @@
 7. A revision adds only the lines that I pasted, blank lines, and a `Host *` line if the settings at the top need one.
 8. When `insert` succeeds, no recommended forward is cleared for the server.
 9. An included line applies to a host just when its own block does, and so does the block of every Include that leads to it.
+10. The `--output` FILE is never left with part of a revision. It has the whole of it, byte for byte, or it's as it was.
+11. Without `--output`, the program creates and changes no file.
+12. When `insert` exits with 1 or 2, FILE is neither created nor changed.
 
 ## Other rules
 - Patterns are case-sensitive, a `?` is one byte, and a backslash in a pattern is an ordinary character. A line with only `!` patterns matches nobody.
@@ -34,3 +36,10 @@
 - A `[` that isn't closed isn't a wildcard in a path. As in ssh, `.*` matches the folders `.` and `..` too.
 - An Include is followed, and its mistakes are refused, even in a block that can't apply. One that brings no file doesn't go deeper.
 - A line in a file that's included twice gets each of its warnings once.
+- An Include's path is refused if it has `[^`, or still has a backslash once the line is split into words. `$HOME` and `--ssh-dir` may have either.
+- A folder that can't be searched exits with 2, though ssh skips it, since it might hide a host that rule 5 protects.
+- FILE may be the recommended file, or read-only. It's replaced by a new file, so its folder has to be writable, and another hard link to it keeps the old text.
+- If FILE is a dangling link, the file that it leads to is created. A link that leads round in a circle, a name that's too long and a name that ends in `/` exit with 2.
+- A FILE in /dev (apart from /dev/shm), /proc or /sys, or a link that leads there, counts as a device. So `/dev/stdout` exits with 2 even if it's redirected to a file.
+- If standard error is redirected to FILE, `insert` exits with 2 and no message, which would change FILE.
+- FILE is saved before the differences are printed. If those are lost, `insert` exits with 3, and FILE has the whole revision.
