@@ -106,8 +106,8 @@ brings counts as part of the block that holds it. So here the recommended block 
 Include, which would get a `Host *` line.
 
 These exit with 2: going more than 16 files below yours, as a loop does; a file that can't be read
-or a folder that can't be searched; an empty path; a path with `~name`, `%` or `${`; and needing
-`$HOME` when it's unset.
+or a folder that can't be searched; an empty path; a path with `~name`, `%`, `${` or `[^`, or with a
+backslash that's left once the line is split into words; and needing `$HOME` when it's unset.
 
 ## The simple form
 It reads Host lines, settings (`Key value` or `Key=value`, with quotes), `Include` and comments. In
@@ -140,9 +140,7 @@ new block.
 **No setting is followed through to those that it acts on,** except from `ClearAllForwardings` to
 the three kinds of forward. For example, ssh also has it turn off `Tunnel`, and that isn't shown.
 
-**An Include's path is matched by fnmatch too.** So a backslash is an ordinary character, where ssh
-takes it as an escape, and `[^a]` means `[!a]`, where ssh takes it as `^` or `a`. ssh also refuses
-an included file that others can write to, which isn't checked here.
+**ssh refuses an included file that others can write to,** which isn't checked here.
 
 ## How sure it is
 **Proved,** given how each line splits into words, the lists of keywords, what fnmatch reports, and

@@ -12,6 +12,8 @@ pub table PathError | message: Str {
   other_user        | "~name in a path isn't supported"
   token             | "% in a path isn't supported"
   variable          | `${ in a path isn't supported`
+  backslash         | "a backslash in a path isn't supported"
+  caret             | "[^ in a path isn't supported"
   no_home           | "the path starts from $HOME, which isn't set"
 }
 
@@ -55,6 +57,11 @@ fn starting_point(word: [u8], folders: Folders) -> (List<u8>, [u8]) {
   if word.is_empty() { fail PathError.empty }
   if word.has('%') { fail PathError.token }
   if word.contains(`${`) { fail PathError.variable }
+
+  // ssh and fnmatch would take these to name different files.
+  if word.has('\\') { fail PathError.backslash }
+  if word.contains("[^") { fail PathError.caret }
+
   (first, rest) = word.cut('/')
   if first.is_empty() { return (['/'], word[1..]) }
   if first == "~" { return (concat([home(folders), "/"]), rest else []) }

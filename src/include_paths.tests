@@ -59,7 +59,15 @@ test "paths that are refused" {
   expect found(each("~ann", "~ann/a", "~*")) fails :other_user
   expect found(each("%d/a", "/a%")) fails :token
   expect found(`/${HOME}/a`) fails :variable
-  expect found(each("a~", "d/~a", "$HOME")) == ""
+  expect found(each(`a\b`, `/\*`, `~/a\`)) fails :backslash
+  expect found(each("[^a]", "/a[^", "gone/[^a]/b")) fails :caret
+  expect found(each("a~", "d/~a", "$HOME", "^a", "[x^]", "[/^")) == ""
+}
+
+test "the folder that a path starts from may have what the path may not" {
+  Fs.files[`/[^\/a`] = []
+  expect found("*", Folders { ..at_home, ssh: `/[^\`.bytes }) == "a"
+  expect found("~/*", Folders { home: `/[^\`.bytes, ssh: none }) == "~/a"
 }
 
 test "$HOME is needed only by a path that starts from it" {

@@ -540,6 +540,7 @@ test "an Include that can't be followed is refused, with its file and line" with
       ("~ann/a", "~name in a path isn't supported"),
       ("%d/a", "% in a path isn't supported"),
       (`${HOME}/a`, `${ in a path isn't supported`),
+      (each(`a\b`, `a\\b`, `"a\ b"`), "a backslash in a path isn't supported"),
       ("~/a", "the path starts from $HOME, which isn't set"),
     )
     write_file("ssh/config", "Host b\n  Include circle\n")
@@ -548,6 +549,24 @@ test "an Include that can't be followed is refused, with its file and line" with
     scenarios.main_host().edit_disk(disk => disk.denied.push("ssh/secret"))
     expect run_command("explain ssh/config a --ssh-dir ssh")
       == failed(2, "circle, line 2: can't follow Include: {reason}")
+  })
+}
+
+test "a path with [^ is refused" with scenarios {
+  with_tool(() => {
+    write_file("ssh/config", "Host home\n  Include config.d/[^a]\n")
+    write_file("ssh/config.d/a", "Port 11\n")
+    write_file("ssh/config.d/b", "Port 22\n")
+    expect run_command("explain ssh/config home --ssh-dir ssh")
+      == failed(2, "ssh/config, line 2: can't follow Include: [^ in a path isn't supported")
+  })
+}
+
+test "a backslash that's gone once the line is split isn't refused" with scenarios {
+  with_tool(() => {
+    write_file("config", `Include two\ words`)
+    write_file("two words", "Port 11\n")
+    expect run_command("explain config a --ssh-dir .").stdout.contains("two words:1")
   })
 }
 
