@@ -1,5 +1,5 @@
-// The untangle command. It reads the files that it's given and those that they include, and only
-// ever prints.
+// The untangle command. It reads the files that it's given and those that they include, and writes
+// no file but the one that --output names.
 import cli
 import io
 import system
@@ -12,6 +12,7 @@ import ./hosts
 import ./include_files
 import ./include_paths { Folders }
 import ./includes
+import ./output_file
 import ./recommendation
 import ./revision
 import ./syntax { Word }
@@ -28,17 +29,24 @@ data Explain {
 }
 
 data Insert {
-  server: List<HostName>,  // a name of the server that the block only matches by a wildcard
-  keep: List<HostName>,    // another host whose settings mustn't change
-  ssh_dir: cli.File?,      // where an Include's relative path starts from, in place of ~/.ssh
+  server: List<HostName>,   // a name of the server that the block only matches by a wildcard
+  keep: List<HostName>,     // another host whose settings mustn't change
+  ssh_dir: cli.File?,       // where an Include's relative path starts from, in place of ~/.ssh
+  output: cli.FileOrDash?,  // save the revised file there, for you alone, in place of printing it
 }
 
 Command is cli.Cli
 Explain is cli.Cli { ssh_dir as "--ssh-dir DIR" }
 
 Insert is cli.Cli {
-  server as "--server HOST", keep as "--keep HOST", ssh_dir as "--ssh-dir DIR"
+  server as "--server HOST",
+  keep as "--keep HOST",
+  ssh_dir as "--ssh-dir DIR",
+  output as "--output FILE"
 }
+
+// Returns none for standard output.
+fn Insert.output_file(self) -> cli.File? { @output?.file() }
 
 type HostName = Text
   where not it.is_empty() and not it.has('@') and not it.has(0),
@@ -51,8 +59,8 @@ const no_safe_place: u8 = 1
 const bad_input: u8 = 2
 const lost_output: u8 = 3
 
-// No file is ever written.
-claim never uses files except [files.read]
+// There's no other way to change a file.
+claim never uses files except [files.read, output_file.save]
 
 fn main() -> u8 {
   command = cli.read<Command>("untangle") catch e { return cli.report(e) }
@@ -68,15 +76,17 @@ fn run(command: Command) {
   // Nothing else, such as a warning, can end up in the revised file.
   claim never uses Stdout except [print]
 
-  // No command prints until it knows that the output won't land in one of the member's files.
+  // No command prints or saves until it knows that the output won't land in one of the member's
+  // files.
   claim before print(_) { read_config returned _ }
+  claim before output_file.save(_, _) { read_config returned _ }
 
   match command {
     :explain(file, names, options) =>
-      run_explain(read_config(file, options.ssh_dir), as_words(names))
+      run_explain(read_config(file, options.ssh_dir, none), as_words(names))
     :insert(file, pasted, options) => {
       run_insert(
-        read_config(file, options.ssh_dir),
+        read_config(file, options.ssh_dir, options.output_file()),
         read_input(pasted.text(), pasted.path()),
         options,
       )
@@ -99,9 +109,9 @@ fn run_explain(file: Input, asked: [Word]) {
 }
 
 fn run_insert(file: Input, pasted: Input, options: Insert) {
-  // The only file that's printed is a right revision of the member's own, by the block that was
-  // pasted, and checked for every host that any of the files or the command line names.
-  claim before print(output) {
+  // The only file that's printed or saved is a right revision of the member's own, by the block
+  // that was pasted, and checked for every host that any of the files or the command line names.
+  claim before deliver(output, _) {
     any recommendation.parse(_) returned recommended {
       any audience.gather(_, _, _, _) returned everyone {
         any revision.revise(_, _, _, _) returned outcome {
@@ -119,8 +129,10 @@ fn run_insert(file: Input, pasted: Input, options: Insert) {
     }
   }
 
-  claim print.calls.size <= 1
-  claim if succeeds { print returned _ }
+  claim never uses Stdout except [deliver]
+  claim never uses files except [deliver]
+  claim deliver.calls.size <= 1
+  claim if succeeds { deliver returned _ }
 
   blocks = includes.parse(file.text, file.included) catch e { fail mistake_in(file, e) }
   recommended = recommendation.parse(pasted.text) catch e { fail mistake_in(pasted, e) }
@@ -159,10 +171,10 @@ fn run_insert(file: Input, pasted: Input, options: Insert) {
       panic("the revision was parsed when it was checked")
     }
 
-    print(revised.text)
+    deliver(revised.text, options.output_file())
     print_differences(summary)
   } else {
-    print(file.text)
+    deliver(file.text, options.output_file())
     print_differences("No differences: the server has the recommended settings already.")
   }
 }
@@ -183,10 +195,16 @@ fn as_words(names: [HostName]) -> List<Word> {
   words
 }
 
-// Reads the member's file and those that it includes, and refuses any that the shell has opened as
-// one of the program's outputs.
-fn read_config(file: cli.File, ssh_dir: cli.File?) -> Input {
+// Reads the member's file and those that it includes, and refuses any that's one of the program's
+// outputs.
+fn read_config(file: cli.File, ssh_dir: cli.File?, output: cli.File?) -> Input {
   refuse_as_stderr(file.path())
+
+  // A name that can't be looked up is reported below, when it's safe to print a message.
+  if output is some(saved) and (is_redirected("/dev/stderr", saved.path()) catch _ { false }) {
+    fail Failure { exit_code: bad_input, message: none }
+  }
+
   own = read_input(file.text(), file.path())
   folders = Folders { home: Env.get("HOME")?.exact_bytes(), ssh: ssh_dir?.setting().exact_bytes() }
   gathered = include_files.gather(own.text, folders)
@@ -194,6 +212,14 @@ fn read_config(file: cli.File, ssh_dir: cli.File?) -> Input {
 
   refuse_as_stdout(own.name, file.path())
   for included in gathered.named { refuse_as_stdout(display.text(included.name), included.path) }
+
+  if output is some(saved) {
+    check_output(saved)
+    refuse_as_output(own.name, file.path(), saved)
+    for included in gathered.named {
+      refuse_as_output(display.text(included.name), included.path, saved)
+    }
+  }
 
   for missing in gathered.missing {
     warn(own, missing.place, "{display.text(missing.word)} doesn't exist, so it isn't included")
@@ -215,6 +241,32 @@ fn refuse_as_stdout(name: Str, file: Path) {
   }
 
   fail Failure { exit_code: bad_input, message }
+}
+
+fn check_output(output: cli.File) {
+  output_file.check(output) catch e {
+    fail match e {
+      output_file.Unusable(problem) => bad_output(output, problem.message)
+      io.Error(error) => unsaved(output, error)
+    }
+  }
+}
+
+fn refuse_as_output(name: Str, file: Path, output: cli.File) {
+  if (io.is_same_file(output.path(), file) catch e { fail unreadable(e) }) {
+    fail bad_output(output, "is {name} itself, so name a new file")
+  }
+}
+
+fn bad_output(output: cli.File, reason: Str) -> Failure {
+  Failure { exit_code: bad_input, message: "--output {display.text(output.text())} {reason}" }
+}
+
+fn unsaved(output: cli.File, error: io.Error) -> Failure {
+  Failure {
+    exit_code: lost_output,
+    message: "can't save {display.text(output.text())}: {error.reason}",
+  }
 }
 
 // Whether the stream is an ordinary file, and the same one as `file`.
@@ -252,6 +304,11 @@ fn warn_of_brackets(file: Input, blocks: [Block]) {
 
 fn warn(file: Input, place: Place, warning: Str) {
   io.print_error("untangle: warning: {place.file else file.name}, line {place.line}: {warning}")
+}
+
+fn deliver(output: [u8], destination: cli.File?) {
+  some(file) = destination else return print(output)
+  output_file.save(file, output) catch e { fail unsaved(file, e) }
 }
 
 fn print(output: [u8]) {
