@@ -5,6 +5,6 @@ limits src/main.stet
   may read anything  // An Include can name any path, and lead through any link.
   may edit $--output
   only src/output_file may use ProcessControl.umask
-  only src/include_paths may use system.any_path
+  only src/raw_paths may use system.any_path
 
 foreign src/fnmatch sandboxed

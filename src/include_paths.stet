@@ -2,6 +2,7 @@
 import io
 import system
 import ./fnmatch { CString, Fnmatch }
+import ./raw_paths { is_folder, path_of }
 import ./syntax { Word }
 
 // Where paths start from: $HOME and --ssh-dir.
@@ -95,11 +96,3 @@ fn names_for(part: Word, folder: [u8]) -> List<CString> {
 
   matching
 }
-
-// Links that lead round in a circle are invalid, and have nothing below them.
-fn is_folder(path: Path) -> Bool {
-  (io.stat(path)?.kind == :folder) catch io.Error { reason: :invalid, .. } { false }
-}
-
-// The member's own files choose what's read, as they do for ssh.
-fn path_of(bytes: [u8]) -> Path { system.any_path(system.decode_file_name(bytes)) }

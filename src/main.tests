@@ -701,7 +701,8 @@ test "a refusal neither creates nor changes the output" with scenarios {
     write_file("config", "Host mail.club\n  Port 2200\n")
     write_file("recommended", block)
     write_file("config.new", earlier)
-    result = run_command("insert config recommended --output {each("config.new", "fresh")}")
+    name = each("config.new", "fresh", "gone/fresh")
+    result = run_command("insert config recommended --output {name}")
     expect result.exit_code == exit_code and result.stdout.is_empty()
     expect result.stderr.contains(reason)
     expect read_file("config.new") == earlier and read_file("fresh") is none

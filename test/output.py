@@ -59,6 +59,11 @@ os.symlink("sub/link", "chain")
 expect_saved("chain", "sub/target")
 Path("sub/target").write_text("old")
 expect_saved("chain", "sub/target")
+os.symlink("../above", "sub/up")
+for name in ["sub/./up", "./sub/./../above", '"/dev/..$PWD/above"']:
+    expect_saved(name, "above")
+    os.chmod("above", 0o644)
+
 expect_saved("\"$(printf 'caf\\351')\"", "caf\udce9")
 
 os.mkfifo("pipe")
@@ -69,6 +74,16 @@ expect_failure("sub", 2, "names a folder")
 expect_failure("circle", 2, "circle")
 for name in ["pipe", "null", "/dev/full", "/dev/stdout", "/dev/stderr"]:
     expect_failure(name, 2, f"{name} isn't an ordinary file")
+
+# These stand for an ordinary file, which couldn't be replaced whole or made private through them.
+os.symlink("/dev/stdout", "stdout")
+os.symlink("/dev", "devices")
+Path("log").write_text("kept")
+for name in ["/dev/stdout", "stdout", "devices/stdout", "/dev/fd/3", "/proc/self/fd/1", "/dev/stdin"]:
+    expect_failure(f"{name} < log >> log 3>> log", 2, f"{name} isn't an ordinary file")
+
+os.symlink("gone/", "slash")
+expect_failure("slash", 2, "names a folder")
 
 # The member's files are refused by any name.
 os.symlink(".", "here")
@@ -85,8 +100,10 @@ for number, own in enumerate(["config", "d/work"]):
 expect_failure("old 2>> old", 2, "")
 expect_failure("old --keep tilde 2>> old", 2, "")
 
-for name in ["gone/new", "old/new"]:
-    expect_failure(name, 3, f"can't save {name}: ")
+expect_failure("old/new", 3, "can't save old/new: ")
+os.symlink("gone/new", "lost")
+for name in ["gone/new", "lost"]:
+    expect_failure(name, 3, f"can't save {name}: no such file or folder")
 
 assert insert("--output fresh 2> /dev/full").returncode == 3
 assert Path("fresh").read_bytes() == PRINTED.stdout
