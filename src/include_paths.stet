@@ -2,7 +2,7 @@
 import io
 import system
 import ./fnmatch { CString, Fnmatch }
-import ./raw_paths { is_folder, path_of }
+import ./raw_paths { Entry, is_folder, path_of }
 import ./syntax { Word }
 
 // Where paths start from: $HOME and --ssh-dir.
@@ -24,19 +24,34 @@ pub data Match { name: List<u8>, path: Path }
 // Returns the matches in byte order. Any of them may be a folder or a dangling link.
 pub fn find(word: Word, folders: Folders) -> List<Match> {
   (start, path) = starting_point(word, folders)
+  prefix = word[..word.size - path.size]
+  expand(start, path, [])
+    .sorted()
+    .map(rest => Match { name: prefix + rest, path: path_of(concat([start, rest])) })
+    .filter(each => not is_missing(each.path))
+}
 
-  // These leave out `start`, which is never a pattern.
+// Whether the word would lead to a file at `entry` if there were one, directly or through links.
+pub fn would_find(word: Word, folders: Folders, entry: Entry) -> Bool {
+  // A path that's refused names nothing.
+  (start, path) = starting_point(word, folders) catch _ { return false }
+  expand(start, path, [entry.name])
+    .any(rest => raw_paths.trail(concat([start, rest])).any(reached => reached.is_same(entry)))
+}
+
+// Fills in the path's wildcards, as if each folder had the `imagined` names too. The results leave
+// out `start`, which is never a pattern.
+fn expand(start: [u8], path: [u8], imagined: [CString]) -> List<List<u8>> {
   var found: List<List<u8>> = [[]]
   for index, part in path.split('/').list() {
     above = found.map(so_far => if index == 0 { so_far } else { concat([so_far, "/"]) })
-    found = above.flat_map(folder => names_for(part, concat([start, folder]))
-      .map(name => concat([folder, name])))
+    found = above.flat_map(
+      folder => names_for(part, concat([start, folder]), imagined)
+        .map(name => concat([folder, name]))
+    )
   }
 
-  prefix = word[..word.size - path.size]
-  found.sorted()
-    .map(rest => Match { name: prefix + rest, path: path_of(concat([start, rest])) })
-    .filter(each => not is_missing(each.path))
+  found
 }
 
 // A name that can't be looked up is kept, so that reading it fails and the other matches are known.
@@ -77,17 +92,14 @@ fn home(folders: Folders) -> List<u8> {
 }
 
 // Returns the names that one part of a path stands for in a folder.
-fn names_for(part: Word, folder: [u8]) -> List<CString> {
+fn names_for(part: Word, folder: [u8], imagined: [CString]) -> List<CString> {
   path = path_of(folder)
   if not is_folder(path) { return [] }
   if not has_wildcard(part) { return [part] }
 
-  var names = List<CString>()
-  for name in [".", ".."] + io.list_names(path) {
-    if part.starts_with(".") or not name.starts_with(".") {
-      names.push(system.raw_name_bytes(name))
-    }
-  }
+  var names: List<CString> = copy imagined
+  for name in [".", ".."] + io.list_names(path) { names.push(system.raw_name_bytes(name)) }
+  names.retain(name => part.starts_with(".") or not name.starts_with("."))
 
   var matching = List<CString>()
   for index, positions in Fnmatch.match_all([part], names) {

@@ -77,5 +77,41 @@ test "$HOME is needed only by a path that starts from it" {
   expect found("b", Folders { ..homeless, ssh: "o1".bytes }) == "b"
 }
 
+test "a word would find a new file just when it finds it once it's there" {
+  file_details.make_symlink("d/new", "/h/.ssh/lost")
+  file_details.make_symlink("../lost", "/h/.ssh/d-2/chain")
+  file_details.make_symlink("a/new", "/h/.ssh/broken")
+  file_details.make_symlink("/etc", "/h/.ssh/linked")
+  word = each(
+    "new",
+    "*",
+    "n?w",
+    ".*",
+    "d/*",
+    "d/.*",
+    "*/new",
+    "*/*",
+    "d-2/*",
+    "lost",
+    "linked/*",
+    "~/*",
+    "~",
+    "/e*/[n]ew",
+    "new/",
+    "new/a",
+    "d/../new",
+    "gone/../new",
+    "New",
+  )
+  (folder, name) = (each("/h/.ssh", "/h/.ssh/d", "/h", "/etc"), each("new", ".new"))
+  expected = would_find(word.bytes, at_home, Entry { folder: path_of(folder), name: name.bytes })
+
+  new = path_of("{folder}/{name}")
+  io.save(new, "")
+  expect expected == find(word.bytes, at_home).any(each => {
+    io.stat(each.path) is not none and io.is_same_file(each.path, new)
+  })
+}
+
 expect ["*", "a?", "d/[ab]", "[]]"].all(word => has_wildcard(word))
 expect not ["a", "a[", "a[]", "][", "[a/b]"].any(word => has_wildcard(word))

@@ -219,6 +219,8 @@ fn read_config(file: cli.File, ssh_dir: cli.File?, output: cli.File?) -> Input {
     for included in gathered.named {
       refuse_as_output(display.text(included.name), included.path, saved)
     }
+
+    refuse_if_included(saved, gathered.files, folders)
   }
 
   for missing in gathered.missing {
@@ -255,6 +257,16 @@ fn check_output(output: cli.File) {
 fn refuse_as_output(name: Str, file: Path, output: cli.File) {
   if (io.is_same_file(output.path(), file) catch e { fail unreadable(e) }) {
     fail bad_output(output, "is {name} itself, so name a new file")
+  }
+}
+
+// ssh would start to read such a file as soon as it was saved, for every host.
+fn refuse_if_included(output: cli.File, files: includes.Files, folders: Folders) {
+  destination = output_file.destination(output)
+  for word, _ in files {
+    if (include_paths.would_find(word, folders, destination) catch e { fail unreadable(e) }) {
+      fail bad_output(output, "would be read by Include {display.text(word)}, so save it elsewhere")
+    }
   }
 }
 

@@ -730,6 +730,22 @@ test "an output that can't be used is bad input" with scenarios {
   })
 }
 
+test "an output that an Include would bring is refused, though it doesn't exist yet"
+    with scenarios {
+  with_tool(() => {
+    write_file("config", "Include d/*\n")
+    write_file("ssh/d/work", "Host nobody\n  Include local\n")
+    (name, word) = each(("ssh/d/new", "d/*"), ("ssh/local", "local"))
+    expect run_command("insert config - --ssh-dir ssh --output {name}", input: newbie)
+      == failed(2, "--output {name} would be read by Include {word}, so save it elsewhere")
+    expect read_file(name) is none
+
+    other = each("ssh/d/.new", "ssh/new", "local")
+    expect run_command("insert config - --ssh-dir ssh --output {other}", input: newbie).exit_code
+      == 0
+  })
+}
+
 test "explain doesn't take --output" with scenarios {
   with_tool(() => {
     expect run_command("explain config --output out").exit_code == 2 and read_file("out") is none

@@ -23,6 +23,11 @@ pub fn check(file: cli.File) {
   }
 }
 
+// Returns where the file would be saved.
+pub fn destination(file: cli.File) -> Entry {
+  trail(file).last() else panic("a trail starts with the path itself")
+}
+
 fn trail(file: cli.File) -> List<Entry> { raw_paths.trail(file.setting().exact_bytes()) }
 
 // A name there can pass for an ordinary file, as /dev/stdout does after `>`. But a save would write
@@ -42,7 +47,7 @@ expect not ["/", "/devel", "/home/dev", "/dev/shm", "/dev/shm/a"].any(
 // Writes all of the file or none of it, with mode 0600.
 pub fn save(file: cli.File, contents: [u8]) {
   // save_private would report a link into a missing folder as denied.
-  if not trail(file).all(entry => is_folder(entry.folder)) { fail io.error(file.path(), :missing) }
+  if not is_folder(destination(file).folder) { fail io.error(file.path(), :missing) }
 
   // It also leaves out any of the owner's own rights that the umask has.
   _ = ProcessControl.umask(0o077)

@@ -14,6 +14,13 @@ pub fn is_folder(path: Path) -> Bool {
 // A name in a folder. Neither has to exist.
 pub data Entry { folder: Path, name: List<u8> }
 
+pub fn Entry.is_same(self, other: Entry) -> Bool {
+  @name == other.name
+    and is_folder(@folder)
+    and is_folder(other.folder)
+    and io.is_same_file(@folder, other.folder)
+}
+
 // Linux follows no more links than this.
 const max_links = 40
 

@@ -30,6 +30,9 @@ echo > blank
 cat top blank advice blank defaults | cmp - revised
 grep -qF '(5000 checked)' differences
 
+"$PROGRAM" insert config advice --ssh-dir . --output saved 2> differences
+cmp revised saved
+
 # Each of 15 files includes the next twice, so the 16th is read 32,768 times.
 for level in $(seq 15); do echo "Include f$((level + 1)) f$((level + 1))" > "f$level"; done
 echo 'Port 22' > f16

@@ -97,6 +97,14 @@ for number, own in enumerate(["config", "d/work"]):
     for name in ["sub", "circle", "config"]:
         expect_failure(f"{name} 2>> {own}", 2, "")
 
+# So is a file that would be included once it was there.
+os.symlink("../later", "d/dangling")
+os.symlink("d/new", "inward")
+for name in ["d/new", "here/d/new", "inward", "d/dangling", "later", "sub/../later"]:
+    expect_failure(name, 2, "would be read by Include d/*")
+
+expect_saved("d/.hidden", "d/.hidden")
+
 expect_failure("old 2>> old", 2, "")
 expect_failure("old --keep tilde 2>> old", 2, "")
 
