@@ -63,6 +63,9 @@ const lost_output: u8 = 3
 claim never uses files except [files.read, output_file.save]
 
 fn main() -> u8 {
+  // After a refusal, there's no new file that the member might move into place.
+  claim if result == no_safe_place or result == bad_input { output_file.save never called }
+
   command = cli.read<Command>("untangle") catch e { return cli.report(e) }
   run(command) catch failure {
     if failure.message is some(message) { io.print_error("untangle: {message}") }
@@ -79,7 +82,17 @@ fn run(command: Command) {
   // No command prints or saves until it knows that the output won't land in one of the member's
   // files.
   claim before print(_) { read_config returned _ }
-  claim before output_file.save(_, _) { read_config returned _ }
+  claim before output_file.save(saved, _) { read_config(output: some(saved)) returned _ }
+
+  // Only the file that --output names is saved, so none is without that option.
+  claim before output_file.save(saved, _) {
+    command is :insert(_, _, options) and options.output_file() == saved
+  }
+
+  // This is what main's claim rests on.
+  claim if fails Failure { exit_code, .. } and exit_code != lost_output {
+    output_file.save never called
+  }
 
   match command {
     :explain(file, names, options) =>
@@ -131,6 +144,7 @@ fn run_insert(file: Input, pasted: Input, options: Insert) {
 
   claim never uses Stdout except [deliver]
   claim never uses files except [deliver]
+  claim before deliver(_, destination) { destination == options.output_file() }
   claim deliver.calls.size <= 1
   claim if succeeds { deliver returned _ }
 
@@ -319,6 +333,11 @@ fn warn(file: Input, place: Place, warning: Str) {
 }
 
 fn deliver(output: [u8], destination: cli.File?) {
+  claim before print(printed) { destination is none and printed == output }
+  claim before output_file.save(saved, contents) { destination == saved and contents == output }
+  claim print.calls.size <= 1
+  claim if succeeds { print returned _ or output_file.save returned _ }
+
   some(file) = destination else return print(output)
   output_file.save(file, output) catch e { fail unsaved(file, e) }
 }

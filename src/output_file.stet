@@ -46,6 +46,10 @@ expect not ["/", "/devel", "/home/dev", "/dev/shm", "/dev/shm/a"].any(
 
 // Writes all of the file or none of it, with mode 0600.
 pub fn save(file: cli.File, contents: [u8]) {
+  claim never uses files except [files.read, io.save_private]
+  claim before io.save_private(path, data) { path.bytes == file.path().bytes and data == contents }
+  claim if succeeds { io.save_private returned _ }
+
   // save_private would report a link into a missing folder as denied.
   if not is_folder(destination(file).folder) { fail io.error(file.path(), :missing) }
 
