@@ -15,7 +15,7 @@
 9. An included line applies to a host just when its own block does, and so does the block of every Include that leads to it.
 10. The `--output` FILE is never left with part of a revision. It has the whole of it, byte for byte, or it's as it was.
 11. Without `--output`, the program creates and changes no file.
-12. When `insert` exits with 1 or 2, FILE is neither created nor changed.
+12. When `insert` exits with 1 or 2, FILE is neither created nor changed, unless standard error is redirected to it and the command line has a mistake.
 
 ## Other rules
 - Patterns are case-sensitive, a `?` is one byte, and a backslash in a pattern is an ordinary character. A line with only `!` patterns matches nobody.

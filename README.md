@@ -2,8 +2,8 @@
 
 You pasted a server's recommended settings into `~/.ssh/config`, and ssh ignores them, because an
 earlier `Host *` got there first. `untangle` shows which block supplies each setting, and finds a
-place for the recommended block where it wins and none of your other hosts changes. It only reads
-and prints.
+place for the recommended block where it wins and none of your other hosts changes. It never changes
+your file.
 
 Build it on Linux, with glibc and a C compiler, by `stet release -o out/untangle`. Keep
 `untangle.foreign` beside the program. The examples run in `examples/`, with `out/` on the PATH.
@@ -27,7 +27,7 @@ one. If the `ClearAllForwardings` that wins is `yes` or `true`, a forward is sho
 
 ## Adding a recommended block
 
-    $ untangle insert config recommended > config.new
+    $ untangle insert config recommended --output config.new
 
     Differences:
     @@ -1,3 +1,7 @@
@@ -48,14 +48,28 @@ one. If the `ClearAllForwardings` that wins is `yes` or `true`, a forward is sho
 
     No other listed host changes (1 checked).
 
-The revised file goes to standard output, and the differences to standard error. Have ssh read the
+The revised file goes to `config.new`, and the differences to standard error. Have ssh read the
 new one, as in `ssh -G -F config.new tilde.club`, and then move it into place. There's no option to
-overwrite your file.
+overwrite your file. Without `--output`, or with `--output -`, the revised file goes to standard
+output.
 
-**Don't redirect onto the file itself,** since `>` empties it before `untangle` starts. If either
-output is your file or one that it includes, by any name or link, both commands write nothing to it
-and exit with 2, with no message if it's standard error. That can't bring back what the shell
-emptied. `--help`, and mistakes found before that file is known, may still be written to it.
+`--output FILE` saves all of the revised file or none of it, with mode 0600, even if there was
+nothing to add. It replaces a FILE that exists. If that's a link, the file that it leads to is
+written, and the link stays. When `insert` refuses, FILE is neither created nor changed, so one from
+an earlier try is still there. These exit with 2:
+- An empty name, a folder, a device or a pipe.
+- Your own file or one that it includes, by any name or link.
+- A new file that an Include would bring, such as `config.d/new` with `Include config.d/*`.
+- The file that standard error is redirected to, for which there's no message.
+
+If the save fails, as when FILE's folder is missing, it exits with 3 and leaves no stray file. A run
+that's killed as it saves may leave a hidden one beside FILE, which the next save removes.
+
+**Don't redirect onto the file itself,** since `>` empties it before `untangle` starts. If standard
+output or error is your file or one that it includes, by any name or link, both commands write
+nothing to it and exit with 2, with no message if it's standard error. That can't bring back what
+the shell emptied. `--help`, and mistakes found before that file is known, may still be written to
+it, or to a FILE that you redirect to.
 
 The block goes above the first one that matches the server, or lower if that spares another host,
 or last if none matches. If settings above your first Host line would override it, it goes above
@@ -76,7 +90,7 @@ forward counts as absent.
   `ProxyCommand` goes through.
 
 It exits with 1 if there's no safe place or a forward would be cleared, 2 for input that it can't
-use, and 3 if output was lost.
+use, and 3 if output was lost or couldn't be saved.
 
 ## Included files
 
@@ -162,13 +176,16 @@ which files each Include's paths name:
   hosts on such a line is only tested.
 - A revision is every byte of the old file, in order, with the pasted lines added in one place. The
   only other additions are line endings, blank lines and perhaps a `Host *` line.
-- What `insert` writes to standard output is that revision, once, or your file unchanged just when
-  the server has every recommended value already. The program opens no file for writing.
-- In the file that `insert` prints, no recommended forward is cleared for any of the server's names.
+- What `insert` prints or saves is that revision, once, or your file unchanged just when the server
+  has every recommended value already. With `--output FILE`, it's saved there and isn't printed.
+- The program changes files only by one call of Stet's `io.save_private`, on that FILE. It makes no
+  such call without `--output`, or in a run that exits with 1 or 2.
+- In the file that `insert` prints or saves, no recommended forward is cleared for any of the
+  server's names.
 - Every name and value of a recommendation that's accepted is valid UTF-8.
 
 **Checked on every run,** by reading the revised file afresh with those that it includes, with a
-proof that the check is right and that no revision is printed without it:
+proof that the check is right and that no revision is printed or saved without it:
 - The server gets every recommended value and gains nothing else. It loses only the single values
   that those replace, and its other keys and forwards keep their order. That compares lines, so a
   recommended `ClearAllForwardings` may still clear your own forwards, or bring them back.
@@ -183,7 +200,9 @@ proof that the check is right and that no revision is printed without it:
   reports on.
 - Finding, naming and reading the files that an Include's paths stand for, refusing to go deeper
   than 16, and which Host line `explain` shows for an included line.
-- Noticing that an output is one of your files.
+- Noticing that an output is one of your files, would become one, or isn't an ordinary file.
+- That a save is all or nothing, even after a kill, a power cut or a disk fault, and that it follows
+  links, gives mode 0600 and leaves no stray file when it fails.
 - That ssh can read the revised file. The proofs and the check take a value to be any text.
 - That good input is accepted and bad input refused, where the block goes, and that a safe place is
   found whenever there is one. The proofs would allow a program that refused everything.
