@@ -212,20 +212,23 @@ fn as_words(names: [HostName]) -> List<Word> {
 // Reads the member's file and those that it includes, and refuses any that's one of the program's
 // outputs.
 fn read_config(file: cli.File, ssh_dir: cli.File?, output: cli.File?) -> Input {
-  refuse_as_stderr(file.path())
+  (stdout, stderr) = (redirection("/dev/stdout"), redirection("/dev/stderr"))
+  refuse_as_stderr(stderr, file.path())
 
   // A name that can't be looked up is reported below, when it's safe to print a message.
-  if output is some(saved) and (is_redirected("/dev/stderr", saved.path()) catch _ { false }) {
+  if output is some(saved) and (is_redirected(stderr, saved.path()) catch _ { false }) {
     fail Failure { exit_code: bad_input, message: none }
   }
 
   own = read_input(file.text(), file.path())
   folders = Folders { home: Env.get("HOME")?.exact_bytes(), ssh: ssh_dir?.setting().exact_bytes() }
   gathered = include_files.gather(own.text, folders)
-  for included in gathered.named { refuse_as_stderr(included.path) }
+  for included in gathered.named { refuse_as_stderr(stderr, included.path) }
 
-  refuse_as_stdout(own.name, file.path())
-  for included in gathered.named { refuse_as_stdout(display.text(included.name), included.path) }
+  refuse_as_stdout(stdout, own.name, file.path())
+  for included in gathered.named {
+    refuse_as_stdout(stdout, display.text(included.name), included.path)
+  }
 
   if output is some(saved) {
     check_output(saved)
@@ -244,13 +247,13 @@ fn read_config(file: cli.File, ssh_dir: cli.File?, output: cli.File?) -> Input {
   Input { ..own, included: gathered.files }
 }
 
-fn refuse_as_stderr(file: Path) {
+fn refuse_as_stderr(stderr: io.Stat?, file: Path) {
   // A message would be written to the file too.
-  if is_redirected("/dev/stderr", file) { fail Failure { exit_code: bad_input, message: none } }
+  if is_redirected(stderr, file) { fail Failure { exit_code: bad_input, message: none } }
 }
 
-fn refuse_as_stdout(name: Str, file: Path) {
-  if not is_redirected("/dev/stdout", file) { return }
+fn refuse_as_stdout(stdout: io.Stat?, name: Str, file: Path) {
+  if not is_redirected(stdout, file) { return }
   var message = "standard output is {name} itself, so redirect to a new file"
   if (io.stat(file) catch e { fail unreadable(e) })?.size == 0 {
     message.add(". {name} is empty, and the shell may just have emptied it")
@@ -295,9 +298,16 @@ fn unsaved(output: cli.File, error: io.Error) -> Failure {
   }
 }
 
-// Whether the stream is an ordinary file, and the same one as `file`.
-fn is_redirected(stream: Path, file: Path) -> Bool {
-  (io.stat(stream)?.kind == :file and io.is_same_file(stream, file)) catch e { fail unreadable(e) }
+// Returns the ordinary file that the stream goes to, if it does. This is too slow to ask for each
+// included file.
+fn redirection(stream: Path) -> io.Stat? {
+  stat = io.stat(stream) catch e { fail unreadable(e) }
+  if stat?.kind == :file { stat } else { none }
+}
+
+fn is_redirected(stream: io.Stat?, file: Path) -> Bool {
+  some(target) = stream else return false
+  (io.stat(file) catch e { fail unreadable(e) }) is some(stat) and stat.is_same_file(target)
 }
 
 // Reads standard input if there's no path.
