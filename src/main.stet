@@ -345,7 +345,7 @@ fn warn(file: Input, place: Place, warning: Str) {
 fn deliver(output: [u8], destination: cli.File?) {
   claim before print(printed) { destination is none and printed == output }
   claim before output_file.save(saved, contents) { destination == saved and contents == output }
-  claim print.calls.size <= 1
+  claim print.calls.size <= 1 and output_file.save.calls.size <= 1
   claim if succeeds { print returned _ or output_file.save returned _ }
 
   some(file) = destination else return print(output)

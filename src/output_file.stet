@@ -48,6 +48,7 @@ expect not ["/", "/devel", "/home/dev", "/dev/shm", "/dev/shm/a"].any(
 pub fn save(file: cli.File, contents: [u8]) {
   claim never uses files except [files.read, io.save_private]
   claim before io.save_private(path, data) { path.bytes == file.path().bytes and data == contents }
+  claim io.save_private.calls.size <= 1
   claim if succeeds { io.save_private returned _ }
 
   // save_private would report a link into a missing folder as denied.
