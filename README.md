@@ -157,53 +157,57 @@ the three kinds of forward. For example, ssh also has it turn off `Tunnel`, and 
 **ssh refuses an included file that others can write to,** which isn't checked here.
 
 ## How sure it is
-**Proved,** given how each line splits into words, the lists of keywords, what fnmatch reports, and
-which files each Include's paths name:
-- Every line that isn't blank or a comment is read once each time its file is, into the block that
-  it's in, with its own file and number.
-- A Host line takes in a host just when one of its patterns matches and none of its `!` patterns
-  does. The lines above your first Host line apply to all.
-- An included line applies to a host just when its own block does, and so does the block of every
-  Include that leads to it. It counts at the place of its Include, down to 16 files below yours.
+The proofs and the check are about this page's rules, which aren't always ssh's. Besides the
+differences above, ssh takes `[…]` in a pattern literally. It also takes `ProxyJump none` with a
+comment after it as a jump through a host named `none`, which the program misses (see REVIEWS.md).
+
+Each step below is proved by itself. Reading the input, and the few lines that pass one step's
+answer to the next, are only tested.
+
+**Proved, for both commands:**
+- No line is lost, repeated or put in the wrong block as a file is read, and each keeps its file and
+  number.
+- A block applies to a host just when one of its patterns matches and none of its `!` patterns does.
+  The lines above your first Host line apply to all.
+- An included line counts at the place of its Include. It applies to a host just when its own block
+  does, and so does the block of every Include that leads to it.
 - A single-valued setting comes from the first matching block that has it. A setting that
   accumulates gets each different value of every matching block, in the file's order. No value comes
   from a block that doesn't apply.
 - `explain` traces every line that applies, and is right about whether it wins, adds, repeats, is
-  overridden or is cleared, and by which line. Turning that into the printed table is only tested.
-- `insert` checks every host that your file, an included one or the recommendation names in full,
-  every host that's found on a `ProxyJump` line of theirs, and every `--keep` and `--server`. Each
-  is matched against every pattern of them all, and only the server's names may change. Finding the
-  hosts on such a line is only tested.
+  overridden or is cleared, and by which line. The printed table is only tested.
+
+**Proved, for `insert`:**
+- It checks every host that's named in full on a Host line, in any of the files, and every `--keep`
+  and `--server`. It also checks each host that it finds on a `ProxyJump` line. Finding those is
+  only tested.
 - A revision is every byte of the old file, in order, with the pasted lines added in one place. The
   only other additions are line endings, blank lines and perhaps a `Host *` line.
-- What `insert` prints or saves is that revision, once, or your file unchanged just when the server
-  has every recommended value already. With `--output FILE`, it's saved there and isn't printed.
-- The program changes files only by one call of Stet's `io.save_private`, on that FILE. It makes no
-  such call without `--output`, or in a run that exits with 1 or 2.
-- In the file that `insert` prints or saves, no recommended forward is cleared for any of the
-  server's names.
-- Every name and value of a recommendation that's accepted is valid UTF-8.
+- You get that revision, or your file unchanged just when the server has every recommended value
+  already. With `--output FILE`, it's saved there and isn't printed.
+- No file but FILE is ever saved. Nothing is saved without `--output`, or in a run that exits with 1
+  or 2. Noticing that FILE is one of your own files is only tested.
+- In the file that you get, no recommended forward is cleared for the server.
+- Every name and value of an accepted recommendation is valid UTF-8.
 
-**Checked on every run,** by reading the revised file afresh with those that it includes, with a
-proof that the check is right and that no revision is printed or saved without it:
+**Checked on every run:** `insert` works out the settings afresh from the revised file. It's proved
+that this check is right, and that a revision has to pass it.
 - The server gets every recommended value and gains nothing else. It loses only the single values
-  that those replace, and its other keys and forwards keep their order. That compares lines, so a
-  recommended `ClearAllForwardings` may still clear your own forwards, or bring them back.
-- Every other listed host or jump host has exactly the settings that it had, in the same order. No
-  other host is checked, even if one of your wildcards matches it.
+  that those replace, and its other keys and forwards keep their order. A recommended
+  `ClearAllForwardings` may still clear your own forwards, or bring them back.
+- Every other host that's checked has exactly the settings that it had, with its keys and forwards
+  in the same order. A host that only one of your wildcards matches isn't checked.
 
 **Only tested:**
-- Splitting a line into words, and the lists of keywords: which accumulate, which are commands,
-  which are forwards, and which are older names. The same goes for which values mean yes. A mistake
-  there would be shared by the proofs and the check.
-- The C code that calls fnmatch, reading the files and the command line, and which hosts `explain`
-  reports on.
-- Finding, naming and reading the files that an Include's paths stand for, refusing to go deeper
-  than 16, and which Host line `explain` shows for an included line.
+- Splitting a line into words, matching one pattern by fnmatch, and what's known about keywords:
+  which accumulate, which are commands, forwards or older names, and which values mean yes. The
+  proofs and the check would share a mistake in any of those.
+- Finding, naming and reading the files that an Include stands for, and the limit of 16 deep.
+- Which hosts `explain` reports on, and which Host line it shows for an included line.
 - Noticing that an output is one of your files, would become one, or isn't an ordinary file.
 - That a save is all or nothing, even after a kill, a power cut or a disk fault, and that it follows
   links, gives mode 0600 and leaves no stray file when it fails.
-- That ssh can read the revised file. The proofs and the check take a value to be any text.
+- That ssh can read the revised file, and that `insert` allows for the seven settings above.
 - That good input is accepted and bad input refused, where the block goes, and that a safe place is
   found whenever there is one. The proofs would allow a program that refused everything.
 - Leaving cleared forwards out of the differences, and which line a refusal names.
@@ -211,6 +215,4 @@ proof that the check is right and that no revision is printed or saved without i
 
 The tests compare the program with a plain model and with `ssh -G` on generated files, with and
 without Includes. They ask `ssh -G` about each kind of path, and about each keyword, with good and
-damaged values. Those that need ssh are skipped if it isn't installed. The proofs are about the
-spec's rules, and OpenSSH 9.2 departs from them for some values of the seven settings above. That
-`insert` allows for those is only tested.
+damaged values. Those that need ssh are skipped if it isn't installed.
