@@ -72,3 +72,88 @@ README.md or NOTES.md names or allows each of these. Each was tried, and exits w
 - Size. `insert` takes 1.5 s for 10,000 names in 5,000 blocks, and 22 s for 40,000. One Host line of
   5,000 names that holds an Include of 5,000 blocks takes 7 s and 3.5 GB. With 1,000 of each, it's
   0.3 s and 150 MB.
+
+## 2027-01-07, second review, at beb81bb
+
+Two bugs were found, both on `ProxyJump` lines. The code is as it was at the review above, so that
+one's bug is still there too. "ssh" is OpenSSH 9.2p1 again.
+
+### Bug 1: a comma in the comment after `ProxyJump` cuts off a listed host, unnoticed
+`config`:
+
+    Host mail.club
+      Port 2200
+
+    Host tilde.club
+      ProxyJump old
+
+    Host *.club
+      ProxyJump gate
+
+`recommended`:
+
+    Host tilde.club *.club
+      ProxyJump gate # the bastion, see the wiki
+
+Run `untangle insert config recommended --output new`, and then `ssh -G -F new mail.club`.
+
+**The right answer** is a refusal, or a file in which both hosts go through `gate`. SPEC.md says that
+every other listed host keeps its effective settings, and NOTES.md's rule 4 that the server really
+gets what's recommended. README.md's exception is only for `ProxyJump none`.
+
+**The program** exits with 0, shows `+ ProxyJump gate`, and says "No other listed host changes (3
+checked)". But for both hosts, ssh now has `proxyjump gate # the bastion,gate`. `ssh -F new
+mail.club` prints ssh's usage message and "Connection closed", and never tries `gate`. With the old
+file it does try it.
+
+It needs no wildcard to break the server itself, and it happens with any jump host. The member's own
+file is misread too. With that line under `Host tilde.club` in `config`, `explain` shows `gate`, and
+a plain `ProxyJump gate` gets "the server has the recommended settings already".
+
+### Bug 2: a doubled `=` after `ProxyJump` is misread
+This takes a slip in typing, so it's much less likely.
+
+- `config` is `Host work` with `ProxyJump == gate.club`, which ssh reads as a jump through gate.club.
+  `recommended` is `Host tilde.club *.club` with `User newbie`. **The right answer** is a refusal,
+  by NOTES.md's rule 5. **The program** exits with 0 and says "No other listed host changes (2
+  checked)", and `ssh -G` then gives gate.club the user newbie.
+- `recommended` is `Host tilde.club` with `ProxyJump==`. **The right answer** is exit code 2, since
+  README.md says that a value that ssh can't read is refused. **The program** exits with 0 and no
+  warning, and ssh then stops for every host with `Invalid ProxyJump ""`.
+
+### For the owner to decide
+Each was tried, and exits with 0 and no warning.
+1. **A recommendation can override itself.** With `SetEnv TERM=xterm` and then `SetEnv LANG=C.UTF-8`
+   in the block, both lines are inserted, and the server never gets LANG. If your file has just the
+   first, you're told that "the server has the recommended settings already". That follows from
+   "the first value wins", but README.md promises "every recommended value". Should it be refused?
+2. **The block can land in a section that another tool rewrites.** A comment just above a Host line
+   stays with that line, even if it's `# END ANSIBLE MANAGED BLOCK`. With `Host *` straight below
+   that, the block goes between BEGIN and END, where that tool would overwrite it.
+3. **`--keep` takes a pattern as one literal name.** With `--keep '*.work.club'`, a recommended
+   `Host tilde.club db*` with `ForwardAgent yes` gets "No other listed host changes (1 checked)",
+   and db.work.club gets your agent. `--keep gate.club:22` doesn't protect gate.club either. Should
+   such a name be refused, as `user@` is?
+4. **A first `IdentityFile` takes away the server's default keys.** The differences show only
+   `+ IdentityFile ~/.ssh/tilde`, but ssh no longer lists ~/.ssh/id_ed25519 and the others.
+5. **Two forwards can claim one port.** A recommended `LocalForward 8080 localhost:8000` goes ahead
+   of your `LocalForward 8080 localhost:80`, which is shown as kept, though only one can listen.
+6. **A recommended jump host can hold a shell command.** `ProxyJump a;touch${IFS}pwn;b` is accepted,
+   and ssh puts it unquoted in the command that it runs. It does show in the differences.
+
+### What else was tried, and held
+- 377 lines that ssh reads, each with six kinds of comment. Commands aside, only `ProxyJump` was
+  misread. In 1,548 pairs of values for one keyword, ssh let the second through only for keywords
+  that README.md names.
+- 39,000 generated values in a recommendation. Of the 9,486 that were accepted with no warning, ssh
+  could read all but five, which are bug 2.
+- 4,000 generated files, with a server of two names. Each printed diff applied exactly with `patch`,
+  and no other host changed in `ssh -G`. For each refusal, every place between blocks was tried in
+  ssh. There was a harmless one only where a value differs in text but not to ssh, such as
+  `ForwardAgent no` for a host that had that by default.
+- 3,000 generated Include patterns, compared with the files that ssh reads. The 61 that differed
+  were oddities such as `[[.a.]` and `[[=a=]]`, or an unclosed `[[:alpha:]`, which crashes ssh.
+- Pasting at a terminal, Ctrl-C during a paste, a slow non-blocking pipe, `<(…)` for both files, a
+  deleted current folder, an empty environment, and `--output` in a folder with a default ACL.
+- Size: 500,000 comments, a 20 MB line, 20,000 forwards, 2,000 names for the server, and 3,000
+  Include lines. Each took under 2 s.
