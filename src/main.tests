@@ -776,3 +776,34 @@ test "two runs can save to one output at the same time" with scenarios {
     scenarios.check_concurrent(command, command, first_input: newbie, second_input: advice)
   })
 }
+
+const move_comment = "so move the comment to a line of its own"
+
+test "a comma in a comment after ProxyJump is refused" with scenarios {
+  with_tool(() => {
+    file = "Host mail.club\n  Port 2200\n\nHost tilde.club\n  ProxyJump old\n\n"
+      + "Host *.club\n  ProxyJump gate\n"
+    block = "Host tilde.club *.club\n  ProxyJump gate # the bastion, see the wiki\n"
+    expect insert_into(file, block)
+      == failed(2, "recommended, line 2: ssh misreads a comma after ProxyJump's #, {move_comment}")
+  })
+}
+
+test "so is ProxyJump none with a comment or quotes, even where it doesn't apply" with scenarios {
+  with_tool(() => {
+    (value, cure) = each(
+      ("None # direct", move_comment),
+      (`"none"`, "so drop the quotes"),
+      ("'none'#direct", "so drop the quotes, and move the comment to a line of its own"),
+    )
+    reason = "ssh would jump through a host named none, {cure}"
+    file = "Include clubs\n\nHost home\n  Port 2200\n"
+    block = "Host tilde.club\n  ProxyJump {value}\n"
+    expect insert_with(file, "clubs", block, newbie) == failed(2, "clubs, line 2: {reason}")
+    expect run_command("explain ssh/config home --ssh-dir ssh")
+      == failed(2, "clubs, line 2: {reason}")
+    expect insert_into(block, "Host tilde.club\n  ProxyJump none\n")
+      == failed(2, "config, line 2: {reason}")
+    expect insert_into("", block) == failed(2, "recommended, line 2: {reason}")
+  })
+}
