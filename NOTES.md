@@ -1,7 +1,7 @@
 # Notes
 
 ## Open questions
-- **Should `--output` ever replace my own file?** The ticket says that a FILE that exists is replaced, but rule 6 outranks it. So FILE is refused if it's my file or an included one. It's also refused if an Include would bring it once it's there, as with `Include config.d/*` and `--output config.d/new`, since ssh would start to read it at once.
+- **Should any quotes after `ProxyJump` be refused in my own files?** ssh keeps them as it splits the value, so `"edge,gate"`, `"ann@gate"` and `"gate:22"` don't work, though `"gate"` does. A recommendation can't have any. In my files only a quoted `none` is refused, and the others pass for the plain value.
 
 ## Rules that must always hold
 1. For a single-valued setting, the first block that matches my host and sets it wins.

@@ -2,7 +2,9 @@
 """Asks OpenSSH how each keyword behaves, by `ssh -G`, and expects the built program to agree."""
 import functools
 import os
+import random
 import re
+import shlex
 import shutil
 import subprocess
 import sys
@@ -158,3 +160,52 @@ for keyword in known:
             assert not is_accepted(line), f"{line} would stop ssh for every host"
         elif keyword not in REFUSED + ["ProxyJump"]:  # ssh lets a jump host have spaces.
             assert is_accepted(line), line
+
+
+@functools.cache
+def meaning(line):
+    """What ssh makes of a line. A jump is the command that it runs, as a shell would split it."""
+    command = [] if "RemoteCommand" in line else ["true"]
+    result = run([line], "ssh", "-Gv", "-F", "config", HOST, *command)
+    jumps = re.findall(r"implicit ProxyCommand from ProxyJump: (.*)", result.stderr)
+    return re.sub(r"(?m)^proxyjump .*", "", result.stdout), [shlex.split(jump) for jump in jumps]
+
+
+def reading(plain, line):
+    """Whether the program takes a line to be the same as a plain one."""
+    report = run([plain, line], os.environ["PROGRAM"], "explain", "config")
+    if report.returncode == 2 and "config, line 3: " in report.stderr:
+        return "refused"
+    assert report.returncode == 0, report
+    return "same" if "repeats line 2" in report.stdout else "different"
+
+
+def some_comment():
+    pieces = [" ", "\t", "a", "none", ",", "#", "=", "@", ":22", "''", '""', "ssh://"]
+    return "#" + "".join(random.choices(pieces, k=random.randint(0, 4)))
+
+
+# If the program ignores a line's comment or quotes, so does ssh.
+random.seed(1)
+JUMPS = [f"ProxyJump {hops}" for hops in "none NoNe nonesuch a a,b none,a ann@a:22 ssh://a".split()]
+plain_lines = [f"{keyword} {value}" for keyword in known for value in (VALUES[keyword][0], "none")]
+misread = []
+for plain in plain_lines + JUMPS * 5:
+    keyword, value = plain.split(" ", 1)
+    lines = [f"{plain} {some_comment()}"]
+
+    # Quotes in a jump that's more than one name are a gap. See NOTES.md's open question.
+    if keyword != "ProxyJump" or value.isalpha():
+        quote, at = random.choice("'\""), random.randint(0, len(value.split()[0]))
+        lines.append(f"{keyword} {quote}{value[:at]}{quote}{value[at:]}")
+    for line in lines:
+        if reading(plain, line) == "same" and meaning(line) != meaning(plain):
+            misread.append(line)
+
+# After ProxyJump, a comment needs no space before it. It's refused just if it matters to ssh.
+for plain in JUMPS * 25:
+    line = plain + random.choice(["", " ", "\t ", "\f", " \f"]) + some_comment()
+    if (reading(plain, line) == "refused") != (meaning(line) != meaning(plain)):
+        misread.append(line)
+
+assert not misread, f"{len(misread)} comments or quotes are misread: {misread[:8]}"
