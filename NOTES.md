@@ -17,6 +17,7 @@
 11. Without `--output`, the program creates and changes no file.
 12. When `insert` exits with 1 or 2, FILE is neither created nor changed, unless standard error is redirected to it and the command line has a mistake.
 13. `--output` never replaces my file or an included one, and never creates one that an Include would bring.
+14. An accepted `ProxyJump` line means the same to ssh with its comment as without.
 
 ## Other rules
 - Patterns are case-sensitive, a `?` is one byte, and a backslash in a pattern is an ordinary character. A line with only `!` patterns matches nobody.

@@ -128,6 +128,12 @@ It reads Host lines, settings (`Key value` or `Key=value`, with quotes), `Includ
 any file, it refuses `Match`, `SendEnv -NAME` and turning on `CanonicalizeHostname`, which change
 what applies.
 
+Both commands also refuse these lines, which ssh would read differently. They exit with 2 and name
+the file and line, in any file, even in a block that doesn't apply:
+- `ProxyJump` with a comma anywhere after a `#`, which needs no space before it. Move the comment to
+  a line of its own.
+- `ProxyJump none`, in any case, with quotes or a `#` after it. Drop the quotes, or move the comment.
+
 Patterns are matched by glibc's fnmatch, so `[0-9]` works here but not in OpenSSH, and gets a warning.
 With `Host web[12]` in your file, a wildcard can pass the check and still change `web1` in OpenSSH.
 
@@ -154,12 +160,14 @@ new block.
 **No setting is followed through to those that it acts on,** except from `ClearAllForwardings` to
 the three kinds of forward. For example, ssh also has it turn off `Tunnel`, and that isn't shown.
 
+**ssh keeps the quotes after `ProxyJump`,** so `"edge,gate"` or `"ann@gate"` doesn't work. In your
+own files, those pass for the plain value here. A recommendation can't have them.
+
 **ssh refuses an included file that others can write to,** which isn't checked here.
 
 ## How sure it is
 The proofs and the check are about this page's rules, which aren't always ssh's. Besides the
-differences above, ssh takes `[…]` in a pattern literally. It also takes `ProxyJump none` with a
-comment after it as a jump through a host named `none`, which the program misses (see REVIEWS.md).
+differences above, ssh takes `[…]` in a pattern literally.
 
 Each step below is proved by itself. Reading the input, and the few lines that pass one step's
 answer to the next, are only tested.
@@ -202,6 +210,7 @@ that this check is right, and that a revision has to pass it.
 - Splitting a line into words, matching one pattern by fnmatch, and what's known about keywords:
   which accumulate, which are commands, forwards or older names, and which values mean yes. The
   proofs and the check would share a mistake in any of those.
+- That an accepted `ProxyJump` line means the same to ssh with its comment as without.
 - Finding, naming and reading the files that an Include stands for, and the limit of 16 deep.
 - Which hosts `explain` reports on, and which Host line it shows for an included line.
 - Noticing that an output is one of your files, would become one, or isn't an ordinary file.

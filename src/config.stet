@@ -140,6 +140,10 @@ pub fn parse(text: [u8], file: Text? = none) -> List<Block> {
       fail ParseError { line, file, reason: "{feature} isn't supported" }
     }
 
+    if misreading(value.keyword, directive.written) is some(reason) {
+      fail ParseError { line, file, reason }
+    }
+
     add_to_last(edit blocks, Setting { value, line, file })
   }
 
@@ -182,4 +186,30 @@ fn unsupported_feature(value: Value) -> Str? {
 
 fn is_no(word: Word) -> Bool {
   word.equals_no_case_ascii("no") or word.equals_no_case_ascii("false")
+}
+
+// ssh reads some values from the line as it's written. If it would then get another value than the
+// one that's read here, this says what to do about it.
+fn misreading(keyword: Str, written: [u8]) -> Text? {
+  if keyword != "ProxyJump" { return none }
+
+  (hops, comment) = written.cut('#')
+  unquoted = hops.filter(byte => byte is not '"' | '\'')
+  if unquoted.trim().equals_no_case_ascii("none")
+      and cure(unquoted.size < hops.size, comment is not none) is some(advice) {
+    return "ssh would jump through a host named none, so {advice}"
+  }
+
+  if comment is some(remark) and remark.has(',') {
+    return "ssh misreads a comma after ProxyJump's #, so move the comment to a line of its own"
+  }
+
+  none
+}
+
+table cure(has_quotes: Bool, has_comment: Bool) -> Str? {
+  true  | true  => "drop the quotes, and move the comment to a line of its own"
+  true  | false => "drop the quotes"
+  false | true  => "move the comment to a line of its own"
+  false | false => none
 }

@@ -39,3 +39,24 @@ test "a mistake is reported with its line" {
     reason: "the keyword has no value",
   }
 }
+
+fn is_read(line: Str) -> Bool {
+  _ = parse(line) catch _ { return false }
+  true
+}
+
+test is_read {
+  "ProxyJump gate#a,b"           => false
+  "proxyjump=a,b # c # d,"       => false
+  `ProxyJump "a#b,c"`            => false
+  "ProxyJump NONE#"              => false
+  "ProxyJump = none\t# direct"   => false
+  "ProxyJump n'on'e"             => false
+  "ProxyJump a,b # the bastions" => true
+  `ProxyJump gate # "none"`      => true
+  "ProxyJump nonesuch # far"     => true
+  `ProxyJump "gate"`             => true
+  "ProxyJump None \r\n"          => true
+  "# ProxyJump none # a, b"      => true
+  `User "none" # a, b`           => true
+}
