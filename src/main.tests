@@ -807,3 +807,18 @@ test "so is ProxyJump none with a comment or quotes, even where it doesn't apply
     expect insert_into("", block) == failed(2, "recommended, line 2: {reason}")
   })
 }
+
+test "a doubled = is refused where ssh would skip it" with scenarios {
+  with_tool(() => {
+    reason = "has a second =, so remove one"
+    expect insert_into("Host work\n  ProxyJump == gate.club\n", wide_newbie)
+      == failed(2, "config, line 2: ProxyJump {reason}")
+    expect insert_into("", "Host tilde.club\n  ProxyJump==\n")
+      == failed(2, "recommended, line 2: ProxyJump {reason}")
+
+    write_file("config", "Host work\n  Include more\n")
+    write_file("more", "ProxyCommand == nc a 22\n")
+    expect run_command("explain config home --ssh-dir .")
+      == failed(2, "more, line 1: ProxyCommand {reason}")
+  })
+}
