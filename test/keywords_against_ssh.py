@@ -209,3 +209,15 @@ for plain in JUMPS * 25:
         misread.append(line)
 
 assert not misread, f"{len(misread)} comments or quotes are misread: {misread[:8]}"
+
+# The program and ssh agree on where a value starts. A line is refused only if ssh skips a second =.
+for keyword in known:
+    value = VALUES[keyword][0]
+    plain = f"{keyword} {value}"
+    for signs in (1, 2, 2, 3):
+        line = keyword + "=".join(random.choices(["", "", " ", "\t", " \r"], k=signs + 1)) + value
+        expected = "different" if meaning(line) != meaning(plain) else "same" if signs == 1 else "refused"
+        if reading(plain, line) != expected:
+            misread.append(line)
+
+assert not misread, f"{len(misread)} separators are misread: {misread[:8]}"
