@@ -133,6 +133,8 @@ the file and line, in any file, even in a block that doesn't apply:
 - `ProxyJump` with a comma anywhere after a `#`, which needs no space before it. Move the comment to
   a line of its own.
 - `ProxyJump none`, in any case, with quotes or a `#` after it. Drop the quotes, or move the comment.
+- A second `=` straight after the first, with or without blanks between, for `ProxyJump`,
+  `ProxyCommand`, `LocalCommand`, `RemoteCommand` or `KnownHostsCommand`.
 
 Patterns are matched by glibc's fnmatch, so `[0-9]` works here but not in OpenSSH, and gets a warning.
 With `Host web[12]` in your file, a wildcard can pass the check and still change `web1` in OpenSSH.

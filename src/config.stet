@@ -191,6 +191,10 @@ fn is_no(word: Word) -> Bool {
 // ssh reads some values from the line as it's written. If it would then get another value than the
 // one that's read here, this says what to do about it.
 fn misreading(keyword: Str, written: [u8]) -> Text? {
+  if written.starts_with("=") and (keyword == "ProxyJump" or keywords.is_command(keyword)) {
+    return "{keyword} has a second =, so remove one"
+  }
+
   if keyword != "ProxyJump" { return none }
 
   (hops, comment) = written.cut('#')

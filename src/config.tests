@@ -60,3 +60,10 @@ test is_read {
   "# ProxyJump none # a, b"      => true
   `User "none" # a, b`           => true
 }
+
+test "a second = is refused only straight after the first, and only where ssh skips it" {
+  keyword = each("proxyjump", "ProxyCommand", "LocalCommand", "RemoteCommand", "KnownHostsCommand")
+  separator = each("==", " == ", " =\t=", "===")
+  expect not is_read("{keyword}{separator}a")
+  expect is_read("User{separator}a") and is_read("{keyword} = a # b{separator}c")
+}
