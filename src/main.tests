@@ -822,3 +822,18 @@ test "a doubled = is refused where ssh would skip it" with scenarios {
       == failed(2, "more, line 1: ProxyCommand {reason}")
   })
 }
+
+test "a recommendation that overrides itself is refused, even if the server has the first value"
+    with scenarios {
+  with_tool(() => {
+    (first, second, name, cure) = each(
+      ("SetEnv TERM=xterm", "SetEnv LANG=C.UTF-8", "SetEnv", "the variables belong on one line"),
+      ("User ann", "user bob", "User", "keep just one"),
+      ("ProxyJump a", "ProxyCommand a", "ProxyJump or ProxyCommand", "keep just one"),
+      ("TCPKeepAlive yes", "KeepAlive no", "TCPKeepAlive", "keep just one"),
+    )
+    start = "Host tilde.club\n  {first}\n  Port 22\n"
+    expect insert_into(each("", start), "{start}  {first}\n  {second}\n")
+      == failed(2, "recommended, line 5: {name} is overridden by line 2, so {cure}")
+  })
+}
