@@ -1,12 +1,19 @@
 // Reads the block that a server recommends, which is usually pasted from a web page.
 import unicode
-import ./config { Block, ParseError, Value }
+import ./config { Block, ParseError, Setting, Value }
 import ./keywords
+import ./resolve
 import ./syntax { Word }
 import ./values
 
 // `lines` has the comments too, but no line endings and no blank lines at either end.
 pub type Recommendation { pub readonly block: Block, pub readonly lines: List<List<u8>> }
+  claim agrees_with_itself(@block.settings)
+
+// Whether no line is overridden by another.
+spec fn agrees_with_itself(settings: [Setting]) -> Bool {
+  settings.all(line => resolve.first_in(settings, resolve.slot_of(line.value))?.value == line.value)
+}
 
 // Whether this is the one block that `text` has, with each of its lines that isn't blank, in order.
 pub spec fn Recommendation.is_read_from(self, text: [u8]) -> Bool {

@@ -61,8 +61,8 @@ pub fn revise(
 }
 
 // Whether the file is left alone just if the server has the recommended settings already, and
-// otherwise gains just the recommended lines, in a safe place. Either way, no recommended forward
-// is cleared.
+// otherwise gains just the recommended lines, in a safe place. Either way, no recommended line is
+// overridden, and no recommended forward is cleared.
 pub spec fn is_right(
   outcome: Spliced?,
   text: [u8],
@@ -76,10 +76,22 @@ pub spec fn is_right(
       splice.adds_just(text, revised, recommended.lines)
         and includes.parse(revised.text, files) returns after
         and is_safe(before, after, recommended.block, audience)
+        and gets_every_line(after, recommended.block, audience.servers)
         and gets_forwards(after, recommended.block, audience.servers)
     } else {
-      gets_forwards(before, recommended.block, audience.servers)
+      gets_every_line(before, recommended.block, audience.servers)
+        and gets_forwards(before, recommended.block, audience.servers)
     }
+}
+
+spec fn gets_every_line(blocks: [Block], recommended: Block, servers: [Host]) -> Bool {
+  every server in servers {
+    if hosts.applies(recommended, server) {
+      every line in recommended.settings {
+        resolve.first_match(blocks, server, resolve.slot_of(line.value))?.value == line.value
+      }
+    }
+  }
 }
 
 spec fn gets_forwards(blocks: [Block], recommended: Block, servers: [Host]) -> Bool {
