@@ -18,13 +18,14 @@
 12. When `insert` exits with 1 or 2, FILE is neither created nor changed, unless standard error is redirected to it and the command line has a mistake.
 13. `--output` never replaces my file or an included one, and never creates one that an Include would bring.
 14. An accepted `ProxyJump` line means the same to ssh with its comment as without.
+15. When `insert` succeeds, no recommended line is overridden by another of them.
 
 ## Other rules
 - Patterns are case-sensitive, a `?` is one byte, and a backslash in a pattern is an ordinary character. A line with only `!` patterns matches nobody.
 - A name on a Host line is listed even if it's negated.
 - A jump host is any hop of any `ProxyJump` line, even one that's overridden, without its `ssh://`, user, port or brackets. `none` in any case, a name with `%` and a hop that can't be read name no host. A hop's port can be read if it's from 1 to 65535, empty, `ssh`, `http` or `https`.
 - Keywords ignore case, and an older name such as `KeepAlive` sets the same thing as its current one. An unknown keyword in the member's file counts as single-valued.
-- Values are compared as text once their quotes are off, so `yes` and `true` differ. A command is the whole rest of its line.
+- Values are compared as text once their quotes are off, so `yes` and `true` differ, even within a recommendation. So do `ProxyJump none` and `ProxyCommand none`. A command is the whole rest of its line.
 - A recommended value has to be in one of the usual forms, so a few that ssh takes are refused, such as a port given by a service's name or a variable. Values in the member's own file aren't checked.
 - A repeat of an accumulated value adds nothing. A `SendEnv` line is one value, so `SendEnv A` isn't a repeat of `SendEnv A B`. For another host, a new order of its keys is a change.
 - A comment that starts at the margin just above a Host line stays with that line. New lines end as the file's first line does, and a last line with no ending gets one if the block goes after it.

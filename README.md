@@ -146,6 +146,9 @@ unknown keyword, a value that ssh can't read, or a control character. It's also 
 - `StreamLocalBindMask` or `SyslogFacility`, which OpenSSH 9.2 applies to every host.
 - `Include`.
 - `IgnoreUnknown`, which would shut out your own. It belongs at the top of your file.
+- Two different values for a single-valued setting, even if the server has the first already. So all
+  of `SetEnv`'s variables belong on one line. A repeat of the same value is fine, and your own files
+  may override themselves.
 
 The program doesn't know which ssh you have, and goes by Debian's OpenSSH 9.2. A newer keyword, a
 list of algorithms or a `${VARIABLE}` that your ssh might not be able to read gets a warning.
@@ -197,6 +200,7 @@ answer to the next, are only tested.
   already. With `--output FILE`, it's saved there and isn't printed.
 - No file but FILE is ever saved. Nothing is saved without `--output`, or in a run that exits with 1
   or 2. Noticing that FILE is one of your own files is only tested.
+- No line of an accepted recommendation is overridden by another of its lines.
 - In the file that you get, no recommended forward is cleared for the server.
 - Every name and value of an accepted recommendation is valid UTF-8.
 

@@ -156,6 +156,11 @@ fn check_revision(top: Lines, sections: [Section], wide: Glob?, lines: Lines) {
   others = Name.all.filter(name => not servers.has(name))
   before = all_sections(top, sections)
   wanted = model([advice], :tilde)
+  if not lines.all(line => wanted.has(line)) {
+    expect recommendation.parse(advice.written()) fails config.ParseError { .. }
+    return
+  }
+
   safe_files = List
     .filled_by(before.size + 1, at => before[..at] + [advice] + before[at..])
     .filter(

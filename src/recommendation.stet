@@ -92,7 +92,34 @@ pub fn parse(text: [u8]) -> Recommendation {
     }
   }
 
+  refuse_overridden(block.settings)
   Recommendation { block, lines: trimmed_lines(text) }
+}
+
+fn refuse_overridden(settings: [Setting]) {
+  claim succeeds == agrees_with_itself(settings)
+
+  var winners = Map<resolve.Slot, Setting>()
+  for done, setting in settings {
+    invariant every slot: resolve.Slot {
+      winners.get(slot) == resolve.first_in(settings[..done], slot)
+    }
+
+    slot = resolve.slot_of(setting.value)
+    winner = winners.get_or_insert(slot, setting)
+    if winner.value != setting.value {
+      cure = if slot.name == "SetEnv" {
+        "the variables belong on one line"
+      } else {
+        "keep just one"
+      }
+
+      fail ParseError {
+        line: setting.line,
+        reason: "{slot.name} is overridden by line {winner.line}, so {cure}",
+      }
+    }
+  }
 }
 
 // Finds what pasting tends to leave behind, such as prose or a placeholder that wasn't filled in.
@@ -214,6 +241,16 @@ test "a setting that ssh wouldn't keep to the server is refused" {
 test "so is a time of none, which any later line would replace" {
   keyword = each("ConnectTimeout", "ForwardX11Timeout", "ServerAliveInterval")
   expect parse("Host a\n{keyword} none") fails ParseError { line: 2, .. }
+}
+
+test "a repeat overrides nothing, and nor does a setting that accumulates" {
+  lines = each(
+    "User ann # me\nuser='ann'",
+    "KeepAlive no\nTCPKeepAlive no",
+    "IdentityFile a\nIdentityFile2 b",
+    "SendEnv A\nSendEnv B",
+  )
+  expect parse("Host a\n{lines}").block.settings.size == 2
 }
 
 test "values that ssh takes are accepted" {

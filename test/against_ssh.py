@@ -63,6 +63,13 @@ for _ in range(60):
     advice = f"Host {SERVER} {random.choice(['', '*.club'])}\n{some_lines(1, 3)}"
     result = untangle("insert", "config", "-", *(f"--keep={host}" for host in OTHERS), given=advice)
     exit_codes.append(result.returncode)
+
+    # A line is overridden by another if it would make a difference at the top of the block.
+    alone = set(ssh_settings(advice, SERVER))
+    if any(set(ssh_settings(f"{line}\n{advice}", SERVER)) != alone for line in advice.splitlines()):
+        assert result.returncode == 2 and b"is overridden by line" in result.stderr, result
+        continue
+
     if result.returncode == 1:
         assert "*" in advice and not result.stdout, (text, advice)
         continue
@@ -138,7 +145,9 @@ for _ in range(100):
 
     result = untangle("insert", "config", "-", given=advice)
     wanted = forwards_in(advice.splitlines())
-    if wanted <= forwards_in(ssh_settings(advice + text, SERVER)):
+    if advice.count("ClearAllForwardings") == 2:
+        assert result.returncode == 2 and b"is overridden by line 2" in result.stderr, result
+    elif wanted <= forwards_in(ssh_settings(advice + text, SERVER)):
         assert result.returncode == 0, result
         has = forwards_in(ssh_settings(result.stdout.decode(), SERVER))
         lost, gained = (re.findall(rf"(?m)^  [{mark}] (.*)", result.stderr.decode()) for mark in "-+")
