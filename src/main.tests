@@ -837,3 +837,33 @@ test "a recommendation that overrides itself is refused, even if the server has 
       == failed(2, "recommended, line 5: {name} is overridden by line 2, so {cure}")
   })
 }
+
+test "--keep refuses a pattern or a port, which would protect nobody" with scenarios {
+  with_tool(() => {
+    (file, block, name) = each(
+      (
+        "Host *.work.club\n  Port 2200\n",
+        "Host tilde.club db*\n  ForwardAgent yes\n",
+        "*.work.club",
+      ),
+      ("Host work\n  ProxyCommand ssh -W %h:%p gate.club\n", wide_newbie, "gate.club:22"),
+    )
+    write_file("config", file)
+    result = run_command("insert config - --keep {name}", input: block)
+    expect result.exit_code == 2 and result.stdout.is_empty()
+    expect result.stderr.contains("--keep needs one plain name")
+  })
+}
+
+test "an address is a name, and harmless comments and repeats are accepted" with scenarios {
+  with_tool(() => {
+    file = "Host *\n  # direct, by default\n  ProxyJump = none\n  User ann\n  User bob\n"
+    block = "Host tilde.club\n  ProxyJump edge,gate # the bastions\n"
+      + "  User newbie # yours, for now\n  user \"newbie\"\n"
+      + "  IdentityFile one\n  IdentityFile two\n"
+    write_file("config", file)
+    result = run_command("insert config - --keep ::1", input: block)
+    expect result.exit_code == 0 and result.stdout == "{block}\n{file}"
+    expect result.stderr.contains("3 checked")
+  })
+}
