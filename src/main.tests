@@ -867,3 +867,22 @@ test "an address is a name, and harmless comments and repeats are accepted" with
     expect result.stderr.contains("3 checked")
   })
 }
+
+// These are the ways that a Host line, a ProxyJump or a URL can name gate.club.
+test "however a host is written on the command line, it counts as that host or is refused"
+    with scenarios {
+  with_tool(() => {
+    write_file("config", "Host g*\n  Port 2200\n")
+    write_file("wide", wide_newbie)
+    command = each("explain config", "insert config wide --keep", "insert config wide --server")
+    plain = run_command("{command} gate.club")
+    for before in ["", "!", "ssh://", "ssh://ann@", "edge,", "edge "] {
+      for host in ["gate.club", "g*.club", "gat?.club", "gat[e].club", "[gate.club]"] {
+        for after in ["", ":22", ",edge", " "] {
+          result = run_command("{command} '{before}{host}{after}'")
+          expect result == plain or (result.exit_code == 2 and result.stderr.contains("plain name"))
+        }
+      }
+    }
+  })
+}
