@@ -32,7 +32,6 @@
 - If the server has every recommended value already, the file is printed unchanged, even if the block's wildcards would cover more hosts.
 - A recommendation beats the member's own block for that server, and the differences show each value that it replaces.
 - A copy of the block that the member pasted earlier is left where it is.
-- A host's name on the command line can't have `user@`.
 - Another host's forwards are compared even if they're cleared, so giving it one more is a change.
 - In an Include's path, only a leading `~` is special, and `~` alone is the home folder. An empty `$HOME` counts as unset. Wildcards in `$HOME` or `--ssh-dir` are ordinary characters.
 - A link that leads round in a circle is a file that can't be read, as in ssh. Part of the way along a path, it names nothing.

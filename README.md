@@ -88,6 +88,9 @@ forward counts as absent.
   over.
 - `--keep HOST` protects any other host, such as one that only a wildcard matches, or one that a
   `ProxyCommand` goes through.
+- Each host on the command line, for either command, has to be one plain name. It exits with 2 if it
+  has `*`, `?`, `[`, `@`, a comma, a space or `://`, starts with `!`, or ends in a port, which is its
+  only colon and then digits. An address such as `::1` is a name.
 
 It exits with 1 if there's no safe place or a forward would be cleared, 2 for input that it can't
 use, and 3 if output was lost or couldn't be saved.

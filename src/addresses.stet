@@ -1,4 +1,5 @@
-// Recognizes the hosts, ports and sockets that forwards and jumps are written with.
+// Recognizes the hosts, ports and sockets that forwards, jumps and the command line are written
+// with.
 
 // ssh cuts a longer forward short before it reads it.
 const max_forward_bytes = 255
@@ -60,6 +61,20 @@ pub fn jump_host(hop: [u8]) -> [u8]? {
 fn is_jump_port(word: [u8]) -> Bool {
   is_port(word) or word.is_empty() or word == "ssh" or word == "http" or word == "https"
 }
+
+const pattern_or_list = ascii_set("*?[, ")
+
+// Whether this is one host, and not a pattern, a list, a URL or a host with a port.
+pub fn is_plain_name(word: [u8]) -> Bool {
+  // An IPv6 address has a second colon.
+  has_port =
+    word.cut(':').1 is some(port) and not port.is_empty() and port.all(byte => byte.is_digit())
+  word.find_in(pattern_or_list) is none
+    and not (word.starts_with("!") or word.contains("://") or has_port)
+}
+
+expect ["a.club", "::1", "fe80::1:22", "a:", "a:ssh", "a!"].all(name => is_plain_name(name))
+expect not [":22", "a:0", "a:99999999999999999999", "[::1]"].any(name => is_plain_name(name))
 
 pub fn is_domain(word: [u8]) -> Bool {
   word.first() is some(first)

@@ -3,6 +3,7 @@
 import cli
 import io
 import system
+import ./addresses
 import ./audience { AudienceError }
 import ./config { Block, Place }
 import ./differences
@@ -49,8 +50,8 @@ Insert is cli.Cli {
 fn Insert.output_file(self) -> cli.File? { @output?.file() }
 
 type HostName = Text
-  where not it.is_empty() and not it.has('@') and not it.has(0),
-    "needs a host's name, with no user@"
+  where addresses.is_plain_name(it), "needs one plain name, with no pattern, list, URL or port",
+    not it.is_empty() and not it.has('@') and not it.has(0), "needs a host's name, with no user@"
 
 data Input { name: Text, text: List<u8>, included: includes.Files = Map() }
 data Failure { exit_code: u8, message: Text? }

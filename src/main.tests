@@ -389,7 +389,7 @@ test "the differences show the member's control characters, and the file keeps t
 
 test "no report or refusal has a control character from a name or a value" with scenarios {
   with_tool(() => {
-    host = "m{conceal}"
+    host = "m\u{1b}c"  // This code resets a terminal. A host's name can't have conceal's bracket.
     write_file("config", "Host * {host}\nUser 'a {conceal}'\nProxyCommand {conceal}\n")
     write_file("wide", "Host t m*\nUser bob\nProxyJump gate\n")
     write_file("narrow", "Host t\nUser bob\n")
@@ -406,7 +406,8 @@ test "no report or refusal has a control character from a name or a value" with 
     result = run_command(command)
     shown = result.stderr + (if command.starts_with("explain") { result.stdout } else { "" })
     expect result.exit_code == exit_code
-    expect shown.contains(conceal_shown) and not shown.has(0x1b)
+    expect shown.contains(if command.contains(host) { "m\u{fffd}c" } else { conceal_shown })
+    expect not shown.has(0x1b)
   })
 }
 
@@ -851,7 +852,7 @@ test "--keep refuses a pattern or a port, which would protect nobody" with scena
     write_file("config", file)
     result = run_command("insert config - --keep {name}", input: block)
     expect result.exit_code == 2 and result.stdout.is_empty()
-    expect result.stderr.contains("--keep needs one plain name")
+    expect result.stderr.contains("--keep: needs one plain name")
   })
 }
 
