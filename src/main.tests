@@ -887,3 +887,25 @@ test "however a host is written on the command line, it counts as that host or i
     }
   })
 }
+
+test "a mistyped --ssh-dir is refused, even with no Include" with scenarios {
+  with_tool(() => {
+    write_file("ssh/config", each("Include config.d/*\n", "Host mail.club\n"))
+    write_file("ssh/config.d/mail", "Host mail.club\n  Port 2200\n")
+    write_file("recommended", wide_newbie)
+    expect run_command("insert ssh/config recommended --ssh-dir ssh").exit_code == 1
+
+    command = each("insert ssh/config recommended", "explain ssh/config")
+    (name, shown) = each(("shh", "shh"), (conceal, conceal_shown))
+    expect run_command("{command} --ssh-dir {name}")
+      == failed(2, "--ssh-dir {shown} isn't a folder")
+  })
+}
+
+test "without --ssh-dir, a missing ~/.ssh is no mistake" with scenarios {
+  with_tool(() => {
+    write_file("config", "Include config.d/*\n")
+    expect run_command("HOME=gone explain config a")
+      == CommandResult { stdout: "No line applies to a.\n" }
+  })
+}
