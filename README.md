@@ -124,7 +124,9 @@ Include, which would get a `Host *` line.
 
 These exit with 2: going more than 16 files below yours, as a loop does; a file that can't be read
 or a folder that can't be searched; an empty path; a path with `~name`, `%`, `${` or `[^`, or with a
-backslash that's left once the line is split into words; and needing `$HOME` when it's unset.
+backslash that's left once the line is split into words; and needing `$HOME` when it's unset. So
+does an `--ssh-dir` that isn't a folder or a link to one, even if your file has no Include. Without
+that option, a missing `~/.ssh` is no mistake.
 
 ## The simple form
 It reads Host lines, settings (`Key value` or `Key=value`, with quotes), `Include` and comments. In

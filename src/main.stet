@@ -14,6 +14,7 @@ import ./include_files
 import ./include_paths { Folders }
 import ./includes
 import ./output_file
+import ./raw_paths
 import ./recommendation
 import ./revision
 import ./syntax { Word }
@@ -231,6 +232,7 @@ fn read_config(file: cli.File, ssh_dir: cli.File?, output: cli.File?) -> Input {
     refuse_as_stdout(stdout, display.text(included.name), included.path)
   }
 
+  if ssh_dir is some(folder) { check_ssh_dir(folder) }
   if output is some(saved) {
     check_output(saved)
     refuse_as_output(own.name, file.path(), saved)
@@ -261,6 +263,16 @@ fn refuse_as_stdout(stdout: io.Stat?, name: Str, file: Path) {
   }
 
   fail Failure { exit_code: bad_input, message }
+}
+
+// Otherwise an Include would find nothing, and the hosts that it lists would go unprotected.
+fn check_ssh_dir(folder: cli.File) {
+  if not (raw_paths.is_folder(folder.path()) catch e { fail unreadable(e) }) {
+    fail Failure {
+      exit_code: bad_input,
+      message: "--ssh-dir {display.text(folder.text())} isn't a folder",
+    }
+  }
 }
 
 fn check_output(output: cli.File) {
