@@ -694,16 +694,21 @@ const earlier = "Host earlier\n  User kept\n"
 
 test "a refusal neither creates nor changes the output" with scenarios {
   with_tool(() => {
-    (block, exit_code, reason) = each(
-      (wide_newbie, 1, "mail.club"),
-      ("Host t\n{irc}\nClearAllForwardings yes", 1, "would clear"),
-      ("Host t\nUsr ann", 2, "isn't a known keyword"),
+    (block, options, exit_code, reason) = each(
+      (wide_newbie, "", 1, "mail.club"),
+      ("Host t\n{irc}\nClearAllForwardings yes", "", 1, "would clear"),
+      ("Host t\nUsr ann", "", 2, "isn't a known keyword"),
+      ("Host t\nProxyJump a # b, c", "", 2, "comment"),
+      ("Host t\nProxyJump == a", "", 2, "second ="),
+      ("Host t\nPort 1\nPort 2", "", 2, "overridden"),
+      (newbie, "--keep a:22", 2, "one plain name"),
+      (newbie, "--ssh-dir shh", 2, "isn't a folder"),
     )
     write_file("config", "Host mail.club\n  Port 2200\n")
     write_file("recommended", block)
     write_file("config.new", earlier)
     name = each("config.new", "fresh", "gone/fresh")
-    result = run_command("insert config recommended --output {name}")
+    result = run_command("insert config recommended --output {name} {options}")
     expect result.exit_code == exit_code and result.stdout.is_empty()
     expect result.stderr.contains(reason)
     expect read_file("config.new") == earlier and read_file("fresh") is none
