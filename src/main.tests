@@ -78,6 +78,31 @@ test "brackets match as in fnmatch, with a warning" with scenarios {
   })
 }
 
+const web_report = """
+  Settings for web1:
+    SETTING       LINE  BLOCK               EFFECT                VALUE
+    ProxyJump        1  (top of file)       wins                  gate
+    ProxyCommand     3  Host web[12] !web2  overridden by line 1  nc %h %p
+    TCPKeepAlive     4  Host web[12] !web2  wins                  no
+    TCPKeepAlive     6  Host *              overridden by line 4  yes
+
+  Settings for web2:
+    SETTING       LINE  BLOCK          EFFECT  VALUE
+    ProxyJump        1  (top of file)  wins    gate
+    TCPKeepAlive     6  Host *         wins    yes
+
+  """
+
+test "explain leaves a negated host out of a set, and shows an older keyword by its current name"
+    with scenarios {
+  with_tool(() => {
+    web = "Host web[12] !web2\n  ProxyCommand nc %h %p\n  KeepAlive no\n"
+    write_file("config", "ProxyJump gate\n{web}Host *\n  TCPKeepAlive yes\n")
+    expect run_command("explain config web1 web2")
+      == CommandResult { stdout: web_report, stderr: bracket_warning("config", 2) }
+  })
+}
+
 test "input that explain can't use" with scenarios {
   with_tool(() => {
     expect run_command("explain gone a") == failed(2, "gone: no such file or folder")
@@ -188,6 +213,28 @@ test "with no safe place, insert prints no file, and its advice works" with scen
   })
 }
 
+test "a time that would replace another host's none is a change to that host" with scenarios {
+  with_tool(() => {
+    result = insert_into(
+      "Host mail.club\n  ServerAliveInterval none\n",
+      "Host tilde.club *.club\n  ServerAliveInterval 60\n",
+    )
+    expect result.exit_code == 1 and result.stdout.is_empty()
+    expect result.stderr.contains("it also changes mail.club:")
+  })
+}
+
+test "a pasted block keeps its comment, and takes the file's line endings" with scenarios {
+  with_tool(() => {
+    file = "Host work\r\n  Port 2200"
+    write_file("config", file)
+    pasted = "\n# From the wiki\nHost *.club\n  User newbie\n\n"
+    result = run_command("insert config - --server tilde.club", input: pasted)
+    expect result.exit_code == 0 and result.stderr.contains("any unlisted host")
+    expect result.stdout == "{file}\r\n\r\n# From the wiki\r\nHost *.club\r\n  User newbie\r\n"
+  })
+}
+
 fn insert_into(file: Str, block: Str) -> CommandResult {
   write_file("config", file)
   write_file("recommended", block)
@@ -226,6 +273,31 @@ test "the server may change even if it's a jump host, and none isn't a host" wit
     result = insert_into(work + defaults, block)
     expect result.exit_code == 0 and result.stdout == "{work}{block}\n{defaults}"
     expect result.stderr.contains("(1 checked)")
+  })
+}
+
+test "a jump host is protected even with a service for its port and a comment straight after"
+    with scenarios {
+  with_tool(() => {
+    result = insert_into("Host work\n  ProxyJump gate.club:ssh#ours\n", wide_newbie)
+    expect result.exit_code == 1 and result.stdout.is_empty()
+    expect result.stderr.contains("it also changes gate.club:")
+  })
+}
+
+test "a recommended jump can't have a service for its port" with scenarios {
+  with_tool(() => {
+    wanted = "hosts such as user@host:22, with only commas between them"
+    expect insert_into("Host work\n  Port 2200\n", "Host tilde.club\n  ProxyJump gate.club:ssh\n")
+      == failed(2, "recommended, line 2: ProxyJump takes {wanted}")
+  })
+}
+
+test "a recommended jump can't have quotes, though the member's own may" with scenarios {
+  with_tool(() => {
+    jump = "  ProxyJump \"gate\"\n"
+    expect insert_into("Host work\n{jump}", newbie + jump)
+      == failed(2, "recommended, line 3: ProxyJump can't have quotes")
   })
 }
 
@@ -749,6 +821,23 @@ test "an output that an Include would bring is refused, though it doesn't exist 
     other = each("ssh/d/.new", "ssh/new", "local")
     expect run_command("insert config - --ssh-dir ssh --output {other}", input: newbie).exit_code
       == 0
+  })
+}
+
+test "an output that an Include's wildcard matches is neither changed nor created" with scenarios {
+  with_tool(() => {
+    (file, work) = ("Include config.d/*\n", "Host work\n  Port 2200\n")
+    write_file("ssh/config", file)
+    write_file("ssh/config.d/work", work)
+    write_file("recommended", newbie)
+    (name, reason) = each(
+      ("ssh/config.d/work", "is config.d/work itself, so name a new file"),
+      ("ssh/config.d/new", "would be read by Include config.d/*, so save it elsewhere"),
+    )
+    expect run_command("insert ssh/config recommended --ssh-dir ssh --output {name}")
+      == failed(2, "--output {name} {reason}")
+    expect read_file("ssh/config") == file and read_file("recommended") == newbie
+    expect read_file("ssh/config.d/work") == work and read_file("ssh/config.d/new") is none
   })
 }
 
