@@ -25,7 +25,7 @@ pub data Block {
 // `within` has the patterns of each block whose Include leads to this one.
 pub data Origin { file: Text?, within: List<List<Pattern>> = [] }
 
-pub data ParseError { line: Int, file: Text? = none, reason: Text }
+pub data ParseError { place: Place, reason: Text }
 
 pub fn Setting.place(self) -> Place { Place { file: @file, line: @line } }
 
@@ -121,7 +121,7 @@ pub fn parse(text: [u8], file: Text? = none) -> List<Block> {
 
     line += 1
     parsed = syntax.parse_line(content) catch e {
-      fail ParseError { line, file, reason: e.message }
+      fail ParseError { place: Place { file, line }, reason: e.message }
     }
 
     directive = parsed else continue
@@ -137,11 +137,11 @@ pub fn parse(text: [u8], file: Text? = none) -> List<Block> {
 
     value = value_of(directive)
     if unsupported_feature(value) is some(feature) {
-      fail ParseError { line, file, reason: "{feature} isn't supported" }
+      fail ParseError { place: Place { file, line }, reason: "{feature} isn't supported" }
     }
 
     if misreading(value.keyword, directive.written) is some(reason) {
-      fail ParseError { line, file, reason }
+      fail ParseError { place: Place { file, line }, reason }
     }
 
     add_to_last(edit blocks, Setting { value, line, file })

@@ -24,18 +24,18 @@ test "a command keeps its quotes and what looks like a comment" {
 
 test "what's beyond the simple form is refused" {
   line = each("Match all", "CanonicalizeHostname yes", "SendEnv LANG -LC_*")
-  expect parse("Host a\n{line}\n") fails ParseError { line: 2, .. }
+  expect parse("Host a\n{line}\n") fails ParseError { place, .. } and place.line == 2
 }
 
 test "CanonicalizeHostname may only be turned off" {
   expect parse("CanonicalizeHostname {each("No", "false")}").size == 1
-  expect parse("CanonicalizeHostname {each("always", "true")}") fails ParseError { line: 1, .. }
+  expect parse("CanonicalizeHostname {each("always", "true")}") fails ParseError { place, .. }
+    and place.line == 1
 }
 
 test "a mistake is reported with its line" {
   expect parse("\n\nHost\n") fails ParseError {
-    line: 3,
-    file: none,
+    place: Place { file: none, line: 3 },
     reason: "the keyword has no value",
   }
 }

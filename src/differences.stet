@@ -61,9 +61,10 @@ pub fn refusal(conflict: Conflict) -> Text {
 }
 
 pub fn cleared_refusal(cleared: Cleared, file_name: Str) -> Text {
-  "{cleared.place.file else file_name}, line {cleared.place.line}: "
-    + "ClearAllForwardings would clear the recommended forwards for {display.text(cleared.host)}.\n"
-    + "To keep them, set ClearAllForwardings no in the recommended block."
+  reason =
+    "ClearAllForwardings would clear the recommended forwards for {display.text(cleared.host)}.\n"
+      + "To keep them, set ClearAllForwardings no in the recommended block."
+  display.about_line(cleared.place, file_name, reason)
 }
 
 fn list_changes(changes: [Change]) -> Text { changes.map(show_change).join("") }

@@ -21,8 +21,14 @@ pub fn arguments(value: Value) -> Text {
   value.words.map(each => if is_command { text(each) } else { word(each) }).join(" ")
 }
 
+// The short form of a place, for a table.
 pub fn place(at: Place) -> Text {
   if at.file is some(name) { "{name}:{at.line}" } else { "{at.line}" }
+}
+
+// A message about one line. `given_name` is the name of the file that was given.
+pub fn about_line(at: Place, given_name: Str, message: Str) -> Text {
+  "{at.file else given_name}, line {at.line}: {message}"
 }
 
 pub fn heading(block: Block) -> Text {

@@ -199,7 +199,7 @@ fn brought_by(include: Setting, files: Files, levels: Int) -> List<Block> {
 }
 
 fn mistake(include: Setting, reason: Str) -> ParseError {
-  ParseError { line: include.line, file: include.file, reason: "can't follow Include: {reason}" }
+  ParseError { place: include.place(), reason: "can't follow Include: {reason}" }
 }
 
 fn all_inside(holder: Block, included: [Block]) -> List<Block> {

@@ -1,3 +1,4 @@
+import ./config { Place }
 import ./display
 import ./hosts
 
@@ -53,14 +54,16 @@ test "a file may be 16 below the member's own, and no more" {
   for level in 0..17 { chain.push((names[level], includes[level + 1])) }
   chain.push(("f17", "Port 1"))
   expect lines_of(followed("Include f2", chain), "a") == ["f17:1 (top of file)"]
-  expect followed("Include f1", chain) fails ParseError { line: 1, file: "f16", .. }
+  expect followed("Include f1", chain) fails ParseError {
+    place: Place { file: "f16", line: 1 },
+    ..,
+  }
 }
 
 test "a mistake in an included file is reported with its name" {
   line = each("Match all", "CanonicalizeHostname yes", "SendEnv -A", "User 'ann")
   expect followed("Host !*; Include x", [("x", "; ; {line}")]) fails ParseError {
-    line: 3,
-    file: "x",
+    place: Place { file: "x", line: 3 },
     ..,
   }
 }

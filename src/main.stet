@@ -336,7 +336,7 @@ fn unreadable(error: io.Error) -> Failure {
 fn mistake_in(file: Input, mistake: config.ParseError) -> Failure {
   Failure {
     exit_code: bad_input,
-    message: "{mistake.file else file.name}, line {mistake.line}: {mistake.reason}",
+    message: display.about_line(mistake.place, file.name, mistake.reason),
   }
 }
 
@@ -352,7 +352,7 @@ fn warn_of_brackets(file: Input, blocks: [Block]) {
 }
 
 fn warn(file: Input, place: Place, warning: Str) {
-  io.print_error("untangle: warning: {place.file else file.name}, line {place.line}: {warning}")
+  io.print_error("untangle: warning: {display.about_line(place, file.name, warning)}")
 }
 
 fn deliver(output: [u8], destination: cli.File?) {

@@ -1,6 +1,6 @@
 // Reads the block that a server recommends, which is usually pasted from a web page.
 import unicode
-import ./config { Block, ParseError, Setting, Value }
+import ./config { Block, ParseError, Place, Setting, Value }
 import ./keywords
 import ./resolve
 import ./syntax { Word }
@@ -48,52 +48,52 @@ pub fn parse(text: [u8]) -> Recommendation {
 
   settings = blocks.flat_map(block => block.settings)
   if settings.first_where(setting => setting.is_include()) is some(include) {
-    fail ParseError { line: include.line, reason: "Include isn't supported in a recommendation" }
+    fail refusal(include.line, "Include isn't supported in a recommendation")
   }
 
   // ssh takes only the first list, so this one would shut out the member's own.
   if settings.first_where(setting => setting.value.keyword == "IgnoreUnknown") is some(list) {
-    fail ParseError { line: list.line, reason: "IgnoreUnknown belongs at the top of your own file" }
+    fail refusal(list.line, "IgnoreUnknown belongs at the top of your own file")
   }
 
-  block = blocks.first() else fail ParseError { line: 1, reason: "there's no Host block" }
+  block = blocks.first() else fail refusal(1, "there's no Host block")
   if block.is_preamble() {
-    fail ParseError { line: block.line, reason: "a recommendation has to start with a Host line" }
+    fail refusal(block.line, "a recommendation has to start with a Host line")
   }
 
-  if blocks.get(1) is some(second) {
-    fail ParseError { line: second.line, reason: "insert one Host block at a time" }
-  }
+  if blocks.get(1) is some(second) { fail refusal(second.line, "insert one Host block at a time") }
 
-  if block.settings.is_empty() {
-    fail ParseError { line: block.line, reason: "the block has no settings" }
-  }
+  if block.settings.is_empty() { fail refusal(block.line, "the block has no settings") }
 
   // One line that ssh rejects stops it from connecting to any host at all.
   if block.patterns.any(pattern => pattern.glob.is_empty()) {
-    fail ParseError { line: block.line, reason: "a pattern is empty" }
+    fail refusal(block.line, "a pattern is empty")
   }
 
   if unseen_character(block.patterns.map(pattern => pattern.glob)) is some(reason) {
-    fail ParseError { line: block.line, reason }
+    fail refusal(block.line, reason)
   }
 
   pasted = text.split('\n').list()
   for setting in block.settings {
     if mistake(setting.value, pasted[setting.line - 1]) is some(reason) {
-      fail ParseError { line: setting.line, reason }
+      fail refusal(setting.line, reason)
     }
   }
 
   // A terminal's escape codes could hide a line, such as a ProxyCommand, from whoever reviews it.
   for index, line in text.utf8_lossy().lines() {
     if line.chars.any(char => char != '\t' and char.is_unsafe_to_print()) {
-      fail ParseError { line: index + 1, reason: "the line has a control character" }
+      fail refusal(index + 1, "the line has a control character")
     }
   }
 
   refuse_overridden(block.settings)
   Recommendation { block, lines: trimmed_lines(text) }
+}
+
+fn refusal(line: Int, take reason: Text) -> ParseError {
+  ParseError { place: Place { file: none, line }, reason }
 }
 
 fn refuse_overridden(settings: [Setting]) {
@@ -114,10 +114,7 @@ fn refuse_overridden(settings: [Setting]) {
         "keep just one"
       }
 
-      fail ParseError {
-        line: setting.line,
-        reason: "{slot.name} is overridden by line {winner.line}, so {cure}",
-      }
+      fail refusal(setting.line, "{slot.name} is overridden by line {winner.line}, so {cure}")
     }
   }
 }
@@ -176,34 +173,39 @@ fn trimmed_lines(text: [u8]) -> List<List<u8>> {
   lines
 }
 
+// Returns none if the text is accepted.
+fn refused_line(text: [u8]) -> Int? {
+  _ = parse(text) catch e { return e.place.line }
+  none
+}
+
 test "blank lines around the block and line endings are dropped" {
   lines = parse("\n# ours\r\nHost a\r\n\n  Port 1\n \n").lines
   expect lines.map(line => line.utf8_lossy()) == ["# ours", "Host a", "", "  Port 1"]
 }
 
 test "anything but one block of known settings is refused" {
-  expect parse("# soon\n") fails ParseError { line: 1, .. }
-  expect parse("\nUser ann\nHost a\nPort 1") fails ParseError { line: 2, .. }
-  expect parse("Host a\nPort 1\nHost b\nPort 2") fails ParseError { line: 3, .. }
-  expect parse("Host a\n") fails ParseError { line: 1, .. }
+  expect refused_line("# soon\n") == 1
+  expect refused_line("\nUser ann\nHost a\nPort 1") == 2
+  expect refused_line("Host a\nPort 1\nHost b\nPort 2") == 3
+  expect refused_line("Host a\n") == 1
   expect parse("Host a\nPort 1\nThen run ssh a") fails ParseError {
-    line: 3,
-    file: none,
+    place: Place { file: none, line: 3 },
     reason: "\"then\" isn't a known keyword",
   }
 }
 
 test "an Include is refused, wherever it is" {
   (text, line) = each(("Host a\nPort 1\nINCLUDE other", 3), ("Include=other\nHost a\nPort 1", 1))
-  expect parse(text) fails ParseError { line: refused, reason, .. }
-    and refused == line
+  expect parse(text) fails ParseError { place, reason }
+    and place.line == line
     and reason == "Include isn't supported in a recommendation"
 }
 
 test "a line that would stop ssh for every host is refused" {
   line = each("User <your name>", `User ""`, "Port PORT", "Port 0", "Port 65536", "ForwardX11 ask")
-  expect parse("Host a\n{line}") fails ParseError { line: 2, .. }
-  expect parse("Host a ''\nPort 1") fails ParseError { line: 1, .. }
+  expect refused_line("Host a\n{line}") == 2
+  expect refused_line("Host a ''\nPort 1") == 1
 }
 
 test "so is a word too many or too few, or true for Compression" {
@@ -217,7 +219,7 @@ test "so is a word too many or too few, or true for Compression" {
     "AddKeysToAgent confirm 1h x",
     "Compression true",
   )
-  expect parse("Host a\n{line}") fails ParseError { line: 2, .. }
+  expect refused_line("Host a\n{line}") == 2
 }
 
 test "so is a placeholder, a slip or a remark in any other value" {
@@ -230,17 +232,17 @@ test "so is a placeholder, a slip or a remark in any other value" {
     "ProxyJump gate:PORT",
     `ProxyJump "gate:22"`,
   )
-  expect parse("Host a\n{line}") fails ParseError { line: 2, .. }
+  expect refused_line("Host a\n{line}") == 2
 }
 
 test "a setting that ssh wouldn't keep to the server is refused" {
   line = each("StreamLocalBindMask 0111", "SyslogFacility AUTH")
-  expect parse("Host a\n{line}") fails ParseError { line: 2, .. }
+  expect refused_line("Host a\n{line}") == 2
 }
 
 test "so is a time of none, which any later line would replace" {
   keyword = each("ConnectTimeout", "ForwardX11Timeout", "ServerAliveInterval")
-  expect parse("Host a\n{keyword} none") fails ParseError { line: 2, .. }
+  expect refused_line("Host a\n{keyword} none") == 2
 }
 
 test "a repeat overrides nothing, and nor does a setting that accumulates" {
@@ -288,13 +290,13 @@ test "settings that OpenSSH 9.2 lacks, or that ssh -G doesn't show, are accepted
 
 test "a line can't be hidden from the reader" {
   code = each("\u{1b}[8m", "\r", "\u{202e}", "\u{8}", "\u{7f}", "\u{9b}")
-  expect parse("Host a\n# {code}.\nProxyCommand evil") fails ParseError { line: 2, .. }
+  expect refused_line("Host a\n# {code}.\nProxyCommand evil") == 2
 }
 
 test "a web page's no-break space or unseen character can't end up in a name or a value" {
   unseen = each("\u{a0}", "\u{200b}", "\u{ad}", "\u{feff}", "\u{3000}")
-  expect parse("Host tilde{unseen}\nUser ann") fails ParseError { line: 1, .. }
-  expect parse("Host tilde\nUser ann{unseen}") fails ParseError { line: 2, .. }
+  expect refused_line("Host tilde{unseen}\nUser ann") == 1
+  expect refused_line("Host tilde\nUser ann{unseen}") == 2
   expect parse("#{unseen}\nHost tilde #{unseen}\nUser 'a b' #{unseen}").lines.size == 3
 }
 
@@ -331,8 +333,7 @@ test "bytes that aren't UTF-8 are refused in any name or value, and kept in a co
     ("Host a\nLocalCommand ls #_", 2),
   )
   for stray in strays {
-    expect parse(block.bytes.replace("_", stray)) fails ParseError { line: refused, .. }
-      and refused == line
+    expect refused_line(block.bytes.replace("_", stray)) == line
     commented = "#_\nHost a #_\nUser ann #_".bytes.replace("_", stray)
     expect parse(commented).lines.join("\n") == commented
   }
