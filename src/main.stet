@@ -5,10 +5,11 @@ import io
 import system
 import ./addresses
 import ./audience { AudienceError }
-import ./config { Block, Place }
+import ./config
 import ./differences
 import ./display
 import ./explain
+import ./failures { Failure, bad_input, lost_output, mistake_in, no_safe_place, unreadable }
 import ./hosts
 import ./include_files
 import ./include_paths { Folders }
@@ -18,6 +19,7 @@ import ./raw_paths
 import ./recommendation
 import ./revision
 import ./syntax { Word }
+import ./warnings
 
 // Explains an ssh configuration, and finds a safe place in it for a server's recommended settings.
 type Command =
@@ -55,11 +57,6 @@ type HostName = Text
     not it.is_empty() and not it.has('@') and not it.has(0), "needs a host's name, with no user@"
 
 data Input { name: Text, text: List<u8>, included: includes.Files = Map() }
-data Failure { exit_code: u8, message: Text? }
-
-const no_safe_place: u8 = 1
-const bad_input: u8 = 2
-const lost_output: u8 = 3
 
 // There's no other way to change a file.
 claim never uses files except [files.read, output_file.save]
@@ -110,8 +107,8 @@ fn run(command: Command) {
 }
 
 fn run_explain(file: Input, asked: [Word]) {
-  blocks = includes.parse(file.text, file.included) catch e { fail mistake_in(file, e) }
-  warn_of_brackets(file, blocks)
+  blocks = includes.parse(file.text, file.included) catch e { fail mistake_in(file.name, e) }
+  warnings.of_brackets(file.name, blocks)
   names = if asked.is_empty() { hosts.listed_names(blocks) } else { copy asked }
   if names.is_empty() {
     fail Failure {
@@ -150,10 +147,10 @@ fn run_insert(file: Input, pasted: Input, options: Insert) {
   claim deliver.calls.size <= 1
   claim if succeeds { deliver returned _ }
 
-  blocks = includes.parse(file.text, file.included) catch e { fail mistake_in(file, e) }
-  recommended = recommendation.parse(pasted.text) catch e { fail mistake_in(pasted, e) }
-  warn_of_brackets(file, blocks)
-  warn_of_brackets(pasted, [recommended.block])
+  blocks = includes.parse(file.text, file.included) catch e { fail mistake_in(file.name, e) }
+  recommended = recommendation.parse(pasted.text) catch e { fail mistake_in(pasted.name, e) }
+  warnings.of_brackets(file.name, blocks)
+  warnings.of_brackets(pasted.name, [recommended.block])
   everyone = audience.gather(
     blocks,
     recommended.block,
@@ -243,10 +240,7 @@ fn read_config(file: cli.File, ssh_dir: cli.File?, output: cli.File?) -> Input {
     refuse_if_included(saved, gathered.files, folders)
   }
 
-  for missing in gathered.missing {
-    warn(own, missing.place, "{display.text(missing.word)} doesn't exist, so it isn't included")
-  }
-
+  warnings.of_missing_files(own.name, gathered.missing)
   Input { ..own, included: gathered.files }
 }
 
@@ -279,7 +273,7 @@ fn check_output(output: cli.File) {
   output_file.check(output) catch e {
     fail match e {
       output_file.Unusable(problem) => bad_output(output, problem.message)
-      io.Error(error) => unsaved(output, error)
+      io.Error(error) => failures.unsaved(output.text(), error)
     }
   }
 }
@@ -304,13 +298,6 @@ fn bad_output(output: cli.File, reason: Str) -> Failure {
   Failure { exit_code: bad_input, message: "--output {display.text(output.text())} {reason}" }
 }
 
-fn unsaved(output: cli.File, error: io.Error) -> Failure {
-  Failure {
-    exit_code: lost_output,
-    message: "can't save {display.text(output.text())}: {error.reason}",
-  }
-}
-
 // Returns the ordinary file that the stream goes to, if it does. This is too slow to ask for each
 // included file.
 fn redirection(stream: Path) -> io.Stat? {
@@ -329,32 +316,6 @@ fn read_input(name: Str, path: Path?) -> Input {
   Input { name: if path is none { "standard input" } else { display.text(name) }, text }
 }
 
-fn unreadable(error: io.Error) -> Failure {
-  Failure { exit_code: bad_input, message: display.text(error.unquoted()) }
-}
-
-fn mistake_in(file: Input, mistake: config.ParseError) -> Failure {
-  Failure {
-    exit_code: bad_input,
-    message: display.about_line(mistake.place, file.name, mistake.reason),
-  }
-}
-
-fn warn_of_brackets(file: Input, blocks: [Block]) {
-  places = blocks
-    .filter(block => block.patterns.any(pattern => pattern.glob.has('[')))
-    .map(block => Place { file: block.file(), line: block.line })
-
-  // Several blocks have the same Host line if it holds an Include, or its file is included twice.
-  for place in Set.of(places) {
-    warn(file, place, "[...] is read as a set of characters here, but OpenSSH takes it literally")
-  }
-}
-
-fn warn(file: Input, place: Place, warning: Str) {
-  io.print_error("untangle: warning: {display.about_line(place, file.name, warning)}")
-}
-
 fn deliver(output: [u8], destination: cli.File?) {
   claim before print(printed) { destination is none and printed == output }
   claim before output_file.save(saved, contents) { destination == saved and contents == output }
@@ -362,7 +323,7 @@ fn deliver(output: [u8], destination: cli.File?) {
   claim if succeeds { print returned _ or output_file.save returned _ }
 
   some(file) = destination else return print(output)
-  output_file.save(file, output) catch e { fail unsaved(file, e) }
+  output_file.save(file, output) catch e { fail failures.unsaved(file.text(), e) }
 }
 
 fn print(output: [u8]) {
