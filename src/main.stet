@@ -9,15 +9,14 @@ import ./config
 import ./differences
 import ./display
 import ./explain
-import ./failures { Failure, bad_input, lost_output, mistake_in, no_safe_place, unreadable }
+import ./failures { Failure, bad_input, lost_output, mistake_in, no_safe_place }
 import ./hosts
-import ./include_files
-import ./include_paths { Folders }
 import ./includes
+import ./inputs { Input, OwnFiles }
 import ./output_file
-import ./raw_paths
 import ./recommendation
 import ./revision
+import ./safeguards { Stream }
 import ./syntax { Word }
 import ./warnings
 
@@ -56,8 +55,6 @@ type HostName = Text
   where addresses.is_plain_name(it), "needs one plain name, with no pattern, list, URL or port",
     not it.is_empty() and not it.has('@') and not it.has(0), "needs a host's name, with no user@"
 
-data Input { name: Text, text: List<u8>, included: includes.Files = Map() }
-
 // There's no other way to change a file.
 claim never uses files except [files.read, output_file.save]
 
@@ -80,8 +77,8 @@ fn run(command: Command) {
 
   // No command prints or saves until it knows that the output won't land in one of the member's
   // files.
-  claim before print(_) { read_config returned _ }
-  claim before output_file.save(saved, _) { read_config(output: some(saved)) returned _ }
+  claim before print(_) { prepare returned _ }
+  claim before output_file.save(saved, _) { prepare(output: some(saved)) returned _ }
 
   // Only the file that --output names is saved, so none is without that option.
   claim before output_file.save(saved, _) {
@@ -95,32 +92,29 @@ fn run(command: Command) {
 
   match command {
     :explain(file, names, options) =>
-      run_explain(read_config(file, options.ssh_dir, none), as_words(names))
+      run_explain(prepare(file, options.ssh_dir, none), as_words(names))
     :insert(file, pasted, options) => {
       run_insert(
-        read_config(file, options.ssh_dir, options.output_file()),
-        read_input(pasted.text(), pasted.path()),
+        prepare(file, options.ssh_dir, options.output_file()),
+        inputs.read_file(pasted.text(), pasted.path()),
         options,
       )
     }
   }
 }
 
-fn run_explain(file: Input, asked: [Word]) {
-  blocks = includes.parse(file.text, file.included) catch e { fail mistake_in(file.name, e) }
-  warnings.of_brackets(file.name, blocks)
+fn run_explain(own: OwnFiles, asked: [Word]) {
+  blocks = includes.parse(own.text, own.included) catch e { fail mistake_in(own.name, e) }
+  warnings.of_brackets(own.name, blocks)
   names = if asked.is_empty() { hosts.listed_names(blocks) } else { copy asked }
   if names.is_empty() {
-    fail Failure {
-      exit_code: bad_input,
-      message: "{file.name} lists no host, so name one after it",
-    }
+    fail Failure { exit_code: bad_input, message: "{own.name} lists no host, so name one after it" }
   }
 
   print(hosts.look_up(names, blocks).map(host => explain.report(blocks, host)).join("\n"))
 }
 
-fn run_insert(file: Input, pasted: Input, options: Insert) {
+fn run_insert(own: OwnFiles, pasted: Input, options: Insert) {
   // The only file that's printed or saved is a right revision of the member's own, by the block
   // that was pasted, and checked for every host that any of the files or the command line names.
   claim before deliver(output, _) {
@@ -129,13 +123,13 @@ fn run_insert(file: Input, pasted: Input, options: Insert) {
         any revision.revise(_, _, _, _) returned outcome {
           recommended.is_read_from(pasted.text)
             and everyone.is_complete(
-              includes.parse(file.text, file.included),
+              includes.parse(own.text, own.included),
               recommended.block,
               as_words(options.server),
               as_words(options.keep),
             )
-            and revision.is_right(outcome, file.text, file.included, recommended, everyone)
-            and output == (outcome?.text else file.text)
+            and revision.is_right(outcome, own.text, own.included, recommended, everyone)
+            and output == (outcome?.text else own.text)
         }
       }
     }
@@ -147,9 +141,9 @@ fn run_insert(file: Input, pasted: Input, options: Insert) {
   claim deliver.calls.size <= 1
   claim if succeeds { deliver returned _ }
 
-  blocks = includes.parse(file.text, file.included) catch e { fail mistake_in(file.name, e) }
+  blocks = includes.parse(own.text, own.included) catch e { fail mistake_in(own.name, e) }
   recommended = recommendation.parse(pasted.text) catch e { fail mistake_in(pasted.name, e) }
-  warnings.of_brackets(file.name, blocks)
+  warnings.of_brackets(own.name, blocks)
   warnings.of_brackets(pasted.name, [recommended.block])
   everyone = audience.gather(
     blocks,
@@ -160,7 +154,7 @@ fn run_insert(file: Input, pasted: Input, options: Insert) {
     fail Failure { exit_code: bad_input, message: describe(e) }
   }
 
-  outcome = revision.revise(file.text, file.included, recommended, everyone) catch e {
+  outcome = revision.revise(own.text, own.included, recommended, everyone) catch e {
     fail match e {
       revision.Conflict(conflict) => Failure {
         exit_code: no_safe_place,
@@ -170,7 +164,7 @@ fn run_insert(file: Input, pasted: Input, options: Insert) {
         exit_code: no_safe_place,
         message: differences.cleared_refusal(
           cleared,
-          if cleared.is_recommended { pasted.name } else { file.name },
+          if cleared.is_recommended { pasted.name } else { own.name },
         ),
       }
       config.ParseError(_) => panic("all the files parse, so they do with the block added")
@@ -179,7 +173,7 @@ fn run_insert(file: Input, pasted: Input, options: Insert) {
 
   if outcome is some(revised) {
     summary = differences.report(
-      file.text, revised.text, file.included, recommended.block, everyone,
+      own.text, revised.text, own.included, recommended.block, everyone,
     ) catch _ {
       panic("the revision was parsed when it was checked")
     }
@@ -187,7 +181,7 @@ fn run_insert(file: Input, pasted: Input, options: Insert) {
     deliver(revised.text, options.output_file())
     print_differences(summary)
   } else {
-    deliver(file.text, options.output_file())
+    deliver(own.text, options.output_file())
     print_differences("No differences: the server has the recommended settings already.")
   }
 }
@@ -208,112 +202,26 @@ fn as_words(names: [HostName]) -> List<Word> {
   words
 }
 
-// Reads the member's file and those that it includes, and refuses any that's one of the program's
-// outputs.
-fn read_config(file: cli.File, ssh_dir: cli.File?, output: cli.File?) -> Input {
-  (stdout, stderr) = (redirection("/dev/stdout"), redirection("/dev/stderr"))
-  refuse_as_stderr(stderr, file.path())
+// Reads the member's files, and makes sure that nothing will be written to one of them.
+fn prepare(file: cli.File, ssh_dir: cli.File?, output: cli.File?) -> OwnFiles {
+  // Standard error may be redirected to one of those files. So it's checked before each step that
+  // can lead to a message, against all the files that are known by then.
+  claim before inputs.read_own_files { safeguards.check_stderr_early returned _ }
+  claim before safeguards.check_stdout { safeguards.check_stderr returned _ }
+  claim before safeguards.check_ssh_dir { safeguards.check_stderr returned _ }
+  claim before safeguards.check_output { safeguards.check_stderr returned _ }
+  claim before warnings.of_missing_files { safeguards.check_stderr returned _ }
 
-  // A name that can't be looked up is reported below, when it's safe to print a message.
-  if output is some(saved) and (is_redirected(stderr, saved.path()) catch _ { false }) {
-    fail Failure { exit_code: bad_input, message: none }
-  }
+  (stdout, stderr) = (Stream.look_up("/dev/stdout"), Stream.look_up("/dev/stderr"))
+  safeguards.check_stderr_early(stderr, file, output)
+  own = inputs.read_own_files(file, ssh_dir)
+  safeguards.check_stderr(stderr, own.all)
 
-  own = read_input(file.text(), file.path())
-  folders = Folders { home: Env.get("HOME")?.exact_bytes(), ssh: ssh_dir?.setting().exact_bytes() }
-  gathered = include_files.gather(own.text, folders)
-  for included in gathered.named { refuse_as_stderr(stderr, included.path) }
-
-  refuse_as_stdout(stdout, own.name, file.path())
-  for included in gathered.named {
-    refuse_as_stdout(stdout, display.text(included.name), included.path)
-  }
-
-  if ssh_dir is some(folder) { check_ssh_dir(folder) }
-  if output is some(saved) {
-    check_output(saved)
-    refuse_as_output(own.name, file.path(), saved)
-    for included in gathered.named {
-      refuse_as_output(display.text(included.name), included.path, saved)
-    }
-
-    refuse_if_included(saved, gathered.files, folders)
-  }
-
-  warnings.of_missing_files(own.name, gathered.missing)
-  Input { ..own, included: gathered.files }
-}
-
-fn refuse_as_stderr(stderr: io.Stat?, file: Path) {
-  // A message would be written to the file too.
-  if is_redirected(stderr, file) { fail Failure { exit_code: bad_input, message: none } }
-}
-
-fn refuse_as_stdout(stdout: io.Stat?, name: Str, file: Path) {
-  if not is_redirected(stdout, file) { return }
-  var message = "standard output is {name} itself, so redirect to a new file"
-  if (io.stat(file) catch e { fail unreadable(e) })?.size == 0 {
-    message.add(". {name} is empty, and the shell may just have emptied it")
-  }
-
-  fail Failure { exit_code: bad_input, message }
-}
-
-// Otherwise an Include would find nothing, and the hosts that it lists would go unprotected.
-fn check_ssh_dir(folder: cli.File) {
-  if not (raw_paths.is_folder(folder.path()) catch e { fail unreadable(e) }) {
-    fail Failure {
-      exit_code: bad_input,
-      message: "--ssh-dir {display.text(folder.text())} isn't a folder",
-    }
-  }
-}
-
-fn check_output(output: cli.File) {
-  output_file.check(output) catch e {
-    fail match e {
-      output_file.Unusable(problem) => bad_output(output, problem.message)
-      io.Error(error) => failures.unsaved(output.text(), error)
-    }
-  }
-}
-
-fn refuse_as_output(name: Str, file: Path, output: cli.File) {
-  if (io.is_same_file(output.path(), file) catch e { fail unreadable(e) }) {
-    fail bad_output(output, "is {name} itself, so name a new file")
-  }
-}
-
-// ssh would start to read such a file as soon as it was saved, for every host.
-fn refuse_if_included(output: cli.File, files: includes.Files, folders: Folders) {
-  destination = output_file.destination(output)
-  for word, _ in files {
-    if (include_paths.would_find(word, folders, destination) catch e { fail unreadable(e) }) {
-      fail bad_output(output, "would be read by Include {display.text(word)}, so save it elsewhere")
-    }
-  }
-}
-
-fn bad_output(output: cli.File, reason: Str) -> Failure {
-  Failure { exit_code: bad_input, message: "--output {display.text(output.text())} {reason}" }
-}
-
-// Returns the ordinary file that the stream goes to, if it does. This is too slow to ask for each
-// included file.
-fn redirection(stream: Path) -> io.Stat? {
-  stat = io.stat(stream) catch e { fail unreadable(e) }
-  if stat?.kind == :file { stat } else { none }
-}
-
-fn is_redirected(stream: io.Stat?, file: Path) -> Bool {
-  some(target) = stream else return false
-  (io.stat(file) catch e { fail unreadable(e) }) is some(stat) and stat.is_same_file(target)
-}
-
-// Reads standard input if there's no path.
-fn read_input(name: Str, path: Path?) -> Input {
-  text = io.reader_or_stdin(path).read_all() catch e { fail unreadable(e) }
-  Input { name: if path is none { "standard input" } else { display.text(name) }, text }
+  safeguards.check_stdout(stdout, own.all)
+  if ssh_dir is some(folder) { safeguards.check_ssh_dir(folder) }
+  if output is some(saved) { safeguards.check_output(saved, own) }
+  warnings.of_missing_files(own.name, own.missing)
+  own
 }
 
 fn deliver(output: [u8], destination: cli.File?) {
