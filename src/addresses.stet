@@ -31,37 +31,6 @@ pub fn is_destination(word: [u8]) -> Bool {
   split_port(word) is (host, some(port)) and is_host(host) and (port == "*" or is_port(port))
 }
 
-// [user@]host[:port], which may be written as an ssh:// URL.
-pub fn is_jump(word: [u8]) -> Bool {
-  in_url = word.strip_prefix("ssh://")
-  (user, after_user) = (in_url else word).cut_last('@')
-  (host, port) = split_port(after_user else user)
-  if port is some(number) and not is_port(number) { return false }
-  if user.is_empty() or word.has('#') { return false }
-  if in_url is none { return is_host(host) }
-  is_domain(host) and (after_user is none or is_domain(user))
-}
-
-// Returns the host that ssh looks up for a hop, unless that's unknown or there's none. This reads
-// more than `is_jump` allows, since the member's own file may have any form that ssh takes.
-pub fn jump_host(hop: [u8]) -> [u8]? {
-  if hop.equals_no_case_ascii("none") { return none }
-  in_url = hop.strip_prefix("ssh://").map(url => url.strip_suffix("/") else url)
-  (user, after_user) = (in_url else hop).cut_last('@')
-  (host, port) = split_port(after_user else user)
-  if user.is_empty() or not is_host(host) or host.has('%') { return none }
-  if port is some(given) and not is_jump_port(given) { return none }
-  name = host.trim_chars(brackets)
-
-  // In a URL, ssh drops the dot that ends a full name.
-  if in_url is not none and name is [_, .., '.'] { name[..name.size - 1] } else { name }
-}
-
-// ssh also takes the name of any service that its machine lists. These are the ones it's run on.
-fn is_jump_port(word: [u8]) -> Bool {
-  is_port(word) or word.is_empty() or word == "ssh" or word == "http" or word == "https"
-}
-
 const pattern_or_list = ascii_set("*?[, ")
 
 // Whether this is one host, and not a pattern, a list, a URL or a host with a port.
@@ -84,16 +53,15 @@ pub fn is_domain(word: [u8]) -> Bool {
 }
 
 // The colons of an IPv6 address, which is in brackets, don't start a port.
-fn split_port(word: [u8]) -> ([u8], [u8]?) {
+pub fn split_port(word: [u8]) -> ([u8], [u8]?) {
   if word.ends_with("]") { (word, none) } else { word.cut_last(':') }
 }
 
-const brackets = ascii_set("[]")
 const separators = ascii_set(`:[]\/`)
 const separators_in_brackets = ascii_set(`[]\/`)
 const separators_in_paths = ascii_set(`:[]\`)
 
-fn is_host(word: [u8]) -> Bool {
+pub fn is_host(word: [u8]) -> Bool {
   if word is ['[', _, .., ']'] {
     return word[1..word.size - 1].find_in(separators_in_brackets) is none
   }

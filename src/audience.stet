@@ -1,7 +1,7 @@
 // Sorts the hosts into those that a revision is meant for and those that it mustn't touch.
-import ./addresses
 import ./config { Block, Pattern, Value }
 import ./hosts { Host }
+import ./jumps
 import ./syntax { Word }
 
 // `servers` has each name that the recommending server goes by.
@@ -43,7 +43,7 @@ pub spec fn Audience.is_complete(
 
 spec fn is_jump_host(blocks: [Block], name: Word) -> Bool {
   opaque
-  blocks.any(block => block.settings.any(setting => hops_of(setting.value).has(name)))
+  blocks.any(block => block.settings.any(setting => jumps.hosts_of(setting.value).has(name)))
 }
 
 spec fn has_host(group: [Host], name: Word) -> Bool { group.any(host => host.name == name) }
@@ -95,20 +95,8 @@ fn with_jump_hosts(names: [Word], blocks: [Block]) -> List<Word> {
     result.has(name) == (names.has(name) or is_jump_host(blocks, name))
   }
 
-  jumps = blocks.flat_map(block => block.settings.flat_map(setting => hops_of(setting.value)))
-  prove every name: Word { jumps.has(name) == is_jump_host(blocks, name) }
+  hops = blocks.flat_map(block => block.settings.flat_map(setting => jumps.hosts_of(setting.value)))
+  prove every name: Word { hops.has(name) == is_jump_host(blocks, name) }
 
-  Set.of(names + jumps).keys()
-}
-
-// Returns the hosts that a ProxyJump line names. ssh reads its first word, as far as any `#`.
-fn hops_of(value: Value) -> List<Word> {
-  var names = List<Word>()
-  if value.keyword == "ProxyJump" and value.words is [hops, ..] {
-    for hop in hops.cut('#').0.split(',') {
-      if addresses.jump_host(hop) is some(name) { names.push(name) }
-    }
-  }
-
-  names
+  Set.of(names + hops).keys()
 }

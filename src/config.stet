@@ -1,4 +1,5 @@
 // Reads a configuration file into blocks of settings.
+import ./jumps
 import ./keywords
 import ./syntax { Directive, SyntaxError, Word }
 
@@ -195,25 +196,5 @@ fn misreading(keyword: Str, written: [u8]) -> Text? {
     return "{keyword} has a second =, so remove one"
   }
 
-  if keyword != "ProxyJump" { return none }
-
-  (hops, comment) = written.cut('#')
-  unquoted = hops.filter(byte => byte is not '"' | '\'')
-  if unquoted.trim().equals_no_case_ascii("none")
-      and cure(unquoted.size < hops.size, comment is not none) is some(advice) {
-    return "ssh would jump through a host named none, so {advice}"
-  }
-
-  if comment is some(remark) and remark.has(',') {
-    return "ssh misreads a comma after ProxyJump's #, so move the comment to a line of its own"
-  }
-
-  none
-}
-
-table cure(has_quotes: Bool, has_comment: Bool) -> Str? {
-  true  | true  => "drop the quotes, and move the comment to a line of its own"
-  true  | false => "drop the quotes"
-  false | true  => "move the comment to a line of its own"
-  false | false => none
+  if keyword == "ProxyJump" { jumps.misreading(written) } else { none }
 }

@@ -1,6 +1,7 @@
 // Reads the block that a server recommends, which is usually pasted from a web page.
 import unicode
 import ./config { Block, ParseError, Place, Setting, Value }
+import ./jumps
 import ./keywords
 import ./resolve
 import ./syntax { Word }
@@ -126,12 +127,7 @@ fn mistake(value: Value, line: [u8]) -> Text? {
   if value.words.any(word => word.is_empty()) { return "{keyword} has an empty value" }
   if unseen_character(value.words) is some(reason) { return reason }
   if keywords.reaches_every_host(keyword) { return "ssh would apply {keyword} to every host" }
-
-  // ssh reads this value from the line as it's written.
-  if keyword == "ProxyJump" and line.cut('#').0.find_in(quotes) is not none {
-    return "ProxyJump can't have quotes"
-  }
-
+  if keyword == "ProxyJump" and jumps.has_quotes(line) { return "ProxyJump can't have quotes" }
   values.mistake(value)
 }
 
@@ -153,8 +149,6 @@ fn is_unseen(char: Char) -> Bool {
     or unicode.is_default_ignorable(char)
     or unicode.category(char) is :format
 }
-
-const quotes = ascii_set(`"'`)
 
 fn trimmed_lines(text: [u8]) -> List<List<u8>> {
   claim has_lines_of(result, text.parts('\n'))

@@ -2,6 +2,7 @@
 // it's in. Each form is what ssh_config(5) describes, so a few oddities that ssh takes are refused.
 import ./addresses
 import ./config { Value }
+import ./jumps
 import ./syntax { Word }
 
 // `wanted` ends a sentence such as "Port takes …".
@@ -164,7 +165,7 @@ fn fits(form: Form, words: [Word]) -> Bool {
     (:dynamic_forward, [from]) => addresses.is_listener(from, lowest_port: 1)
     (:destinations, [word]) if word == "any" or word == "none" => true
     (:destinations, _) => words.all(addresses.is_destination)
-    (:jumps, [word]) => word.split(',').all(addresses.is_jump)
+    (:jumps, [word]) => jumps.is_plain(word)
     else => false
   }
 }
