@@ -47,6 +47,24 @@ pub fn parse(text: [u8]) -> Recommendation {
 
   blocks = config.parse(text)
 
+  // This comes first because those lines tend to stand above the Host line, or beside an unknown
+  // keyword. A later check would report that, and the member would mend it only to be refused
+  // again.
+  refuse_include_and_ignore_unknown(blocks)
+
+  block = only_block(blocks)
+  refuse_bad_patterns(block)
+  refuse_bad_settings(block.settings, text)
+  refuse_control_characters(text)
+  refuse_overridden(block.settings)
+  Recommendation { block, lines: trimmed_lines(text) }
+}
+
+fn refusal(line: Int, take reason: Text) -> ParseError {
+  ParseError { place: Place { file: none, line }, reason }
+}
+
+fn refuse_include_and_ignore_unknown(blocks: [Block]) {
   settings = blocks.flat_map(block => block.settings)
   if settings.first_where(setting => setting.is_include()) is some(include) {
     fail refusal(include.line, "Include isn't supported in a recommendation")
@@ -56,6 +74,10 @@ pub fn parse(text: [u8]) -> Recommendation {
   if settings.first_where(setting => setting.value.keyword == "IgnoreUnknown") is some(list) {
     fail refusal(list.line, "IgnoreUnknown belongs at the top of your own file")
   }
+}
+
+fn only_block(blocks: [Block]) -> read Block {
+  claim if succeeds { blocks == [result] and not result.is_preamble() }
 
   block = blocks.first() else fail refusal(1, "there's no Host block")
   if block.is_preamble() {
@@ -63,38 +85,41 @@ pub fn parse(text: [u8]) -> Recommendation {
   }
 
   if blocks.get(1) is some(second) { fail refusal(second.line, "insert one Host block at a time") }
-
   if block.settings.is_empty() { fail refusal(block.line, "the block has no settings") }
+  block
+}
 
-  // One line that ssh rejects stops it from connecting to any host at all.
-  if block.patterns.any(pattern => pattern.glob.is_empty()) {
-    fail refusal(block.line, "a pattern is empty")
+fn refuse_bad_patterns(block: Block) {
+  claim if succeeds {
+    block.patterns.all(pattern => pattern.glob.utf8() is not none)
   }
 
-  if unseen_character(block.patterns.map(pattern => pattern.glob)) is some(reason) {
-    fail refusal(block.line, reason)
+  // One line that ssh rejects stops it from connecting to any host at all.
+  globs = block.patterns.map(pattern => pattern.glob)
+  if globs.any(glob => glob.is_empty()) { fail refusal(block.line, "a pattern is empty") }
+  if unseen_character(globs) is some(reason) { fail refusal(block.line, reason) }
+}
+
+fn refuse_bad_settings(settings: [Setting], text: [u8]) {
+  claim if succeeds {
+    settings.all(setting => setting.value.words.all(word => word.utf8() is not none))
   }
 
   pasted = text.split('\n').list()
-  for setting in block.settings {
+  for setting in settings {
     if mistake(setting.value, pasted[setting.line - 1]) is some(reason) {
       fail refusal(setting.line, reason)
     }
   }
+}
 
-  // A terminal's escape codes could hide a line, such as a ProxyCommand, from whoever reviews it.
+// A terminal's escape codes could hide a line, such as a ProxyCommand, from whoever reviews it.
+fn refuse_control_characters(text: [u8]) {
   for index, line in text.utf8_lossy().lines() {
     if line.chars.any(char => char != '\t' and char.is_unsafe_to_print()) {
       fail refusal(index + 1, "the line has a control character")
     }
   }
-
-  refuse_overridden(block.settings)
-  Recommendation { block, lines: trimmed_lines(text) }
-}
-
-fn refusal(line: Int, take reason: Text) -> ParseError {
-  ParseError { place: Place { file: none, line }, reason }
 }
 
 fn refuse_overridden(settings: [Setting]) {
