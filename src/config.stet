@@ -28,6 +28,10 @@ pub data Origin { file: Text?, within: List<List<Pattern>> = [] }
 
 pub data ParseError { place: Place, reason: Text }
 
+pub fn Value.is_yes(self) -> Bool {
+  @words is [word] and (word.equals_no_case_ascii("yes") or word.equals_no_case_ascii("true"))
+}
+
 pub fn Setting.place(self) -> Place { Place { file: @file, line: @line } }
 
 pub fn Setting.is_include(self) -> Bool { @value.keyword == "include" }

@@ -3,7 +3,6 @@ import ./config { Block, Place, Setting, Value }
 import ./hosts { Host, applies }
 import ./keywords
 import ./syntax { Word }
-import ./values { is_yes }
 
 // What a line competes for. A single-valued setting has one slot. A setting that accumulates has
 // one for each different value, so only a repeat loses.
@@ -70,7 +69,7 @@ spec fn without_repeats(values: [Value]) -> [Value] {
 // The line that clears a host's forwards, given the lines that apply to it.
 pub spec fn cleared_by(lines: [Setting]) -> Place? {
   winner = try lines.first_where(setting => setting.value.keyword == "ClearAllForwardings")
-  if is_yes(winner.value) { winner.place() } else { none }
+  if winner.value.is_yes() { winner.place() } else { none }
 }
 
 // A host never loses a key or a forward that's meant for it, and never gets another host's value.
@@ -202,7 +201,7 @@ pub const clearing_slot = Slot { name: "ClearAllForwardings", entry: [] }
 // Returns the line that clears a host's forwards, given its winners.
 pub fn clearing_line(found: Map<Slot, Setting>) -> Place? {
   winner = try found.get(clearing_slot)
-  if is_yes(winner.value) { winner.place() } else { none }
+  if winner.value.is_yes() { winner.place() } else { none }
 }
 
 // The spec's rules agree on which ClearAllForwardings wins.
@@ -212,7 +211,7 @@ pub proof fn one_line_decides_clearing(blocks: [Block], host: Host) {
   claim match first_match(blocks, host, clearing_slot) {
     none => in_effect.is_empty() and cleared_by(lines) is none
     some(winner) => in_effect == [winner.value]
-      and cleared_by(lines) == if is_yes(winner.value) { winner.place() } else { none }
+      and cleared_by(lines) == if winner.value.is_yes() { winner.place() } else { none }
   }
 
   first_match_is_first_line(blocks, host, clearing_slot)

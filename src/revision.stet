@@ -2,6 +2,7 @@
 // revised file afresh.
 import ./audience { Audience }
 import ./config { Block, Place, Value }
+import ./gaps
 import ./hosts { Host }
 import ./includes { Files }
 import ./keywords
@@ -9,7 +10,6 @@ import ./recommendation { Recommendation }
 import ./resolve { Change }
 import ./splice { Spliced }
 import ./syntax { Word }
-import ./values
 
 // There's no safe place, since the block would change these settings of another host.
 pub data Conflict { host: Word, changes: List<Change> }
@@ -112,7 +112,7 @@ spec fn is_safe(before: [Block], after: [Block], recommended: Block, audience: A
 // Whether the host's settings are the same by the spec's rules, and also where ssh bends them.
 spec fn is_spared(before: [Block], after: [Block], host: Host) -> Bool {
   has_same_settings(before, after, host)
-    and has_same_settings(gap_fillers(before), gap_fillers(after), host)
+    and has_same_settings(gaps.fillers(before), gaps.fillers(after), host)
 }
 
 spec fn all_have(blocks: [Block], recommended: Block, servers: [Host]) -> Bool {
@@ -189,7 +189,7 @@ spec fn would_clear(before: [Block], recommended: Block, host: Host) -> Bool {
   slot = resolve.clearing_slot
   winner =
     resolve.first_match([recommended], host, slot) else resolve.first_match(before, host, slot)
-  winner is some(line) and values.is_yes(line.value)
+  winner is some(line) and line.value.is_yes()
 }
 
 // So one look at the old file is enough, whether it's left alone or revised safely.
@@ -264,8 +264,8 @@ fn check(before: [Block], after: [Block], recommended: Block, audience: Audience
     panic("a new block changes only the settings that it has")
   }
 
-  fillers_before = gap_fillers(before)
-  fillers_after = gap_fillers(after)
+  fillers_before = gaps.fillers(before)
+  fillers_after = gaps.fillers(after)
   for other in audience.others {
     found =
       conflict_for(other, before, after) else conflict_for(other, fillers_before, fillers_after)
@@ -286,16 +286,6 @@ fn conflict_for(host: Host, before: [Block], after: [Block]) -> Conflict? {
   } else {
     Conflict { host: host.name, changes: resolve.changes(had, has) }
   }
-}
-
-// Returns the file with just the lines that ssh may take even though an earlier one wins.
-fn gap_fillers(blocks: [Block]) -> List<Block> {
-  blocks
-    .map(block => Block {
-      ..block,
-      settings: block.settings.filter(line => values.fills_a_gap(line.value)),
-    })
-    .filter(block => not block.settings.is_empty())
 }
 
 fn keeps_the_rest(before: [Block], after: [Block], recommended: Block, host: Host) -> Bool {

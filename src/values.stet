@@ -121,29 +121,15 @@ pub fn doubt(value: Value) -> Text? {
   none
 }
 
-// Whether OpenSSH 9.2 takes some of this value even below another line for the keyword, if that one
-// leaves it open. The first such value is the one that counts.
-pub fn fills_a_gap(value: Value) -> Bool {
-  match (value.keyword[..], value.words) {
-    ("ForwardAgent", [socket]) => not is_one_of(socket, yes_or_no)
-    ("RekeyLimit", [_, time]) => time != "none"
-    (keyword, [time]) if form_of(keyword) is :time => time != "none"
-    else => false
-  }
-}
-
-pub fn is_yes(value: Value) -> Bool { value.words is [word] and is_one_of(word, "yes true") }
-
 fn fits(form: Form, words: [Word]) -> Bool {
   match (form, words) {
     (:word, [_]) | (:words, _) => true
-    (:flag, [word]) => is_one_of(word, yes_or_no)
+    (:flag, [word]) => is_flag(word)
     (:count, [word]) => is_number(word, max_int)
     (:port, [word]) => addresses.is_port(word)
     // ssh reads none too, but then lets any later line replace it.
     (:time, [word]) => is_time(word)
-    (:flag_or_time, [word]) =>
-      is_time(word) or (is_one_of(word, yes_or_no) and word == word.lower_ascii())
+    (:flag_or_time, [word]) => is_time(word) or (is_flag(word) and word == word.lower_ascii())
     (:key_lifetime, [word]) => is_time(word) or is_one_of(word, "{yes_or_no} ask confirm")
     (:key_lifetime, [word, time]) => is_one_of(word, "confirm") and is_time(time)
     (:escape, [word]) => word.size == 1 or word == "none" or word is ['^', 64..=127]
@@ -178,6 +164,8 @@ const max_int = 2_147_483_647
 fn is_one_of(word: [u8], answers: Str) -> Bool {
   answers.words().any(answer => word.equals_no_case_ascii(answer))
 }
+
+pub fn is_flag(word: [u8]) -> Bool { is_one_of(word, yes_or_no) }
 
 fn is_number(word: [u8], highest: Int) -> Bool {
   word.parse_digits(10) is some(number) and number <= highest
