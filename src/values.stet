@@ -5,97 +5,117 @@ import ./config { Value }
 import ./jumps
 import ./syntax { Word }
 
-// `wanted` ends a sentence such as "Port takes …".
-table Form        | wanted: Str {
-  word            | "just one word"
-  words           | "any words"
-  flag            | "yes or no"
-  count           | "a number"
-  port            | "a number from 1 to 65535"
-  time            | "a time, such as 60 or 10m"
-  flag_or_time    | "yes, no or a time"
-  key_lifetime    | "yes, no, ask, confirm, a time, or confirm and a time"
-  escape          | "one character, ^ and a letter, or none"
-  traffic_classes | "one or two classes, such as af21 or lowdelay"
-  rekey_limit     | "a size, such as 1G, and perhaps a time"
-  tunnel_devices  | "a number or any, and perhaps a colon and another"
-  agent           | "one word, with only a variable's name after a $"
-  names           | "names without =, such as LANG"
-  assignments     | "words such as NAME=value"
-  list            | "a list, or just none"
-  domains         | "domain names, or just none"
-  alias_rules     | "rules such as *.a.org:*.b.org, or just none"
-  local_forward   | "a port and a target, such as 8080 localhost:80"
-  remote_forward  | "a port and perhaps a target, such as 8080 localhost:80"
-  dynamic_forward | "a port, such as 1080"
-  destinations    | "words such as host:80, or just any or none"
-  jumps           | "hosts such as user@host:22, with only commas between them"
-}
+// What a keyword takes.
+type Form =
+  | one_of(Str)  // one of these words, in any case
+  | word
+  | words
+  | flag
+  | count
+  | port
+  | time
+  | flag_or_time
+  | key_lifetime
+  | escape
+  | traffic_classes
+  | rekey_limit
+  | tunnel_devices
+  | agent
+  | names
+  | assignments
+  | list
+  | domains
+  | alias_rules
+  | local_forward
+  | remote_forward
+  | dynamic_forward
+  | destinations
+  | jumps
 
 table form_of(keyword: Str) -> Form {
-  "AddKeysToAgent"                      => :key_lifetime
-  "CanonicalDomains"                    => :domains
+  "AddKeysToAgent"                       => :key_lifetime
+  "CanonicalDomains"                     => :domains
   "CanonicalizeMaxDots" or "ConnectionAttempts" or "RequiredRSASize" => :count
   "NumberOfPasswordPrompts" or "ServerAliveCountMax" => :count
-  "CanonicalizePermittedCNAMEs"         => :alias_rules
-  "ChannelTimeout" or "VersionAddendum" => :words
+  "CanonicalizePermittedCNAMEs"          => :alias_rules
+  "ChannelTimeout" or "VersionAddendum"  => :words
   "ConnectTimeout" or "ForwardX11Timeout" or "ServerAliveInterval" => :time
-  "ControlPersist"                      => :flag_or_time
-  "DynamicForward"                      => :dynamic_forward
-  "EscapeChar"                          => :escape
-  "ForwardAgent" or "IdentityAgent"     => :agent
+  "ControlPersist"                       => :flag_or_time
+  "DynamicForward"                       => :dynamic_forward
+  "EscapeChar"                           => :escape
+  "ForwardAgent" or "IdentityAgent"      => :agent
   "GlobalKnownHostsFile" or "LogVerbose" or "UserKnownHostsFile" => :list
-  "IPQoS"                               => :traffic_classes
-  "LocalForward"                        => :local_forward
-  "PermitRemoteOpen"                    => :destinations
-  "Port"                                => :port
-  "ProxyJump"                           => :jumps
-  "RekeyLimit"                          => :rekey_limit
-  "RemoteForward"                       => :remote_forward
-  "SendEnv"                             => :names
-  "SetEnv"                              => :assignments
-  "TunnelDevice"                        => :tunnel_devices
-  else                                  => :word
-}
+  "IPQoS"                                => :traffic_classes
+  "LocalForward"                         => :local_forward
+  "PermitRemoteOpen"                     => :destinations
+  "Port"                                 => :port
+  "ProxyJump"                            => :jumps
+  "RekeyLimit"                           => :rekey_limit
+  "RemoteForward"                        => :remote_forward
+  "SendEnv"                              => :names
+  "SetEnv"                               => :assignments
+  "TunnelDevice"                         => :tunnel_devices
 
-const flags = """
-  BatchMode CanonicalizeFallbackLocal CheckHostIP ClearAllForwardings EnableEscapeCommandline
-  EnableSSHKeysign ExitOnForwardFailure ForkAfterAuthentication ForwardX11 ForwardX11Trusted
-  GatewayPorts GSSAPIAuthentication GSSAPIDelegateCredentials GSSAPIKeyExchange
-  GSSAPIRenewalForcesRekey GSSAPITrustDns HashKnownHosts HostbasedAuthentication IdentitiesOnly
-  KbdInteractiveAuthentication NoHostAuthenticationForLocalhost PasswordAuthentication
-  PermitLocalCommand ProxyUseFdpass StdinNull StreamLocalBindUnlink TCPKeepAlive VisualHostKey
-  """
+  "AddressFamily"                        => :one_of("any inet inet6")
+  "CanonicalizeHostname"                 => :one_of("no false")
+  "Compression"                          => :one_of("yes no")
+  "ControlMaster"                        => :one_of("yes no true false ask auto autoask")
+  "FingerprintHash"                      => :one_of("md5 sha1 sha256 sha384 sha512")
+  "LogLevel"                             => :one_of(log_levels)
+  "PubkeyAuthentication"                 => :one_of("yes no true false unbound host-bound")
+  "RequestTTY"                           => :one_of("yes no true false force auto")
+  "SessionType"                          => :one_of("none subsystem default")
+  "StrictHostKeyChecking"                => :one_of("yes no true false ask off accept-new")
+  "Tunnel"                               => :one_of("yes no true false ethernet point-to-point")
+  "UpdateHostKeys" or "VerifyHostKeyDNS" => :one_of("yes no true false ask")
+
+  "BatchMode" or "CanonicalizeFallbackLocal" or "CheckHostIP" or "ClearAllForwardings" => :flag
+  "EnableEscapeCommandline" or "EnableSSHKeysign" or "ExitOnForwardFailure" => :flag
+  "ForkAfterAuthentication" or "ForwardX11" or "ForwardX11Trusted" or "GatewayPorts" => :flag
+  "GSSAPIAuthentication" or "GSSAPIDelegateCredentials" or "GSSAPIKeyExchange" => :flag
+  "GSSAPIRenewalForcesRekey" or "GSSAPITrustDns" or "HashKnownHosts" => :flag
+  "HostbasedAuthentication" or "IdentitiesOnly" or "KbdInteractiveAuthentication" => :flag
+  "NoHostAuthenticationForLocalhost" or "PasswordAuthentication" or "PermitLocalCommand" => :flag
+  "ProxyUseFdpass" or "StdinNull" or "StreamLocalBindUnlink" or "TCPKeepAlive" => :flag
+  "VisualHostKey"                        => :flag
+
+  else                                   => :word
+}
 
 const log_levels = "quiet fatal error info verbose debug debug1 debug2 debug3"
 
-// The answers to a keyword that has a fixed set of them, in any case.
-table choices(keyword: Str) -> Str? {
-  "AddressFamily"                        => "any inet inet6"
-  "CanonicalizeHostname"                 => "no false"
-  "Compression"                          => "yes no"
-  "ControlMaster"                        => "yes no true false ask auto autoask"
-  "FingerprintHash"                      => "md5 sha1 sha256 sha384 sha512"
-  "LogLevel"                             => log_levels
-  "PubkeyAuthentication"                 => "yes no true false unbound host-bound"
-  "RequestTTY"                           => "yes no true false force auto"
-  "SessionType"                          => "none subsystem default"
-  "StrictHostKeyChecking"                => "yes no true false ask off accept-new"
-  "Tunnel"                               => "yes no true false ethernet point-to-point"
-  "UpdateHostKeys" or "VerifyHostKeyDNS" => "yes no true false ask"
-  else                                   => none
+// Returns the end of a message such as "Port takes …".
+table describe(form: Form) -> Text {
+  :one_of(answers) => "one of: {answers}"
+  :word            => "just one word"
+  :words           => "any words"
+  :flag            => "yes or no"
+  :count           => "a number"
+  :port            => "a number from 1 to 65535"
+  :time            => "a time, such as 60 or 10m"
+  :flag_or_time    => "yes, no or a time"
+  :key_lifetime    => "yes, no, ask, confirm, a time, or confirm and a time"
+  :escape          => "one character, ^ and a letter, or none"
+  :traffic_classes => "one or two classes, such as af21 or lowdelay"
+  :rekey_limit     => "a size, such as 1G, and perhaps a time"
+  :tunnel_devices  => "a number or any, and perhaps a colon and another"
+  :agent           => "one word, with only a variable's name after a $"
+  :names           => "names without =, such as LANG"
+  :assignments     => "words such as NAME=value"
+  :list            => "a list, or just none"
+  :domains         => "domain names, or just none"
+  :alias_rules     => "rules such as *.a.org:*.b.org, or just none"
+  :local_forward   => "a port and a target, such as 8080 localhost:80"
+  :remote_forward  => "a port and perhaps a target, such as 8080 localhost:80"
+  :dynamic_forward => "a port, such as 1080"
+  :destinations    => "words such as host:80, or just any or none"
+  :jumps           => "hosts such as user@host:22, with only commas between them"
 }
 
 // Returns what the keyword takes, if this value isn't that.
 pub fn mistake(value: Value) -> Text? {
-  keyword = value.keyword
-  if choices(keyword) is some(answers) {
-    if value.words is [word] and is_one_of(word, answers) { return none }
-    return "{keyword} takes one of: {answers}"
-  }
-
-  form: Form = if flags.words().has(keyword) { :flag } else { form_of(keyword) }
-  if fits(form, value.words) { none } else { "{keyword} takes {form.wanted}" }
+  form = form_of(value.keyword)
+  if fits(form, value.words) { none } else { "{value.keyword} takes {describe(form)}" }
 }
 
 const newer_than_9_2 = "ChannelTimeout ObscureKeystrokeTiming Tag VersionAddendum WarnWeakCrypto"
@@ -124,6 +144,7 @@ pub fn doubt(value: Value) -> Text? {
 fn fits(form: Form, words: [Word]) -> Bool {
   match (form, words) {
     (:word, [_]) | (:words, _) => true
+    (:one_of(answers), [word]) => is_one_of(word, answers)
     (:flag, [word]) => is_flag(word)
     (:count, [word]) => is_number(word, max_int)
     (:port, [word]) => addresses.is_port(word)

@@ -6,9 +6,23 @@ fn mistake_in(line: Str) -> Text? { mistake(config.parse(line)[0].settings[0].va
 
 fn is_accepted(line: Str) -> Bool { mistake_in(line) is none }
 
-expect [flags, newer_than_9_2, algorithm_lists, expanded_early].all(
+expect [newer_than_9_2, algorithm_lists, expanded_early].all(
   names => names.words().all(keywords.is_known)
 )
+
+test "each flag is a known keyword, and has that form" {
+  flags = """
+    BatchMode CanonicalizeFallbackLocal CheckHostIP ClearAllForwardings EnableEscapeCommandline
+    EnableSSHKeysign ExitOnForwardFailure ForkAfterAuthentication ForwardX11 ForwardX11Trusted
+    GatewayPorts GSSAPIAuthentication GSSAPIDelegateCredentials GSSAPIKeyExchange
+    GSSAPIRenewalForcesRekey GSSAPITrustDns HashKnownHosts HostbasedAuthentication IdentitiesOnly
+    KbdInteractiveAuthentication NoHostAuthenticationForLocalhost PasswordAuthentication
+    PermitLocalCommand ProxyUseFdpass StdinNull StreamLocalBindUnlink TCPKeepAlive VisualHostKey
+    """
+  for keyword in flags.words() {
+    expect keywords.is_known(keyword) and form_of(keyword) is :flag
+  }
+}
 
 test "a mistake says what the keyword takes" {
   expect mistake_in("ServerAliveInterval <seconds>")
