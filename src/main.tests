@@ -235,10 +235,17 @@ test "a pasted block keeps its comment, and takes the file's line endings" with 
   })
 }
 
-fn insert_into(file: Str, block: Str) -> CommandResult {
+// Each of `included` is a path in the ssh folder, and its text. No file of the member's may change.
+fn insert_into(file: Str, block: Str, included: [(Str, Str)] = []) -> CommandResult {
   write_file("config", file)
   write_file("recommended", block)
-  run_command("insert config recommended")
+  for (path, text) in included { write_file("ssh/{path}", text) }
+
+  options = if included.is_empty() { "" } else { "--ssh-dir ssh" }
+  result = run_command("insert config recommended {options}")
+  expect read_file("config") == file
+  for (path, text) in included { expect read_file("ssh/{path}") == text }
+  result
 }
 
 test "a host that either file jumps through can't change" with scenarios {
@@ -652,15 +659,6 @@ test "what's refused in the member's file is refused in an included one" with sc
   })
 }
 
-fn insert_with(file: Str, path: Str, included: Str, block: Str) -> CommandResult {
-  write_file("ssh/config", file)
-  write_file("ssh/{path}", included)
-  write_file("recommended", block)
-  result = run_command("insert ssh/config recommended --ssh-dir ssh")
-  expect read_file("ssh/config") == file and read_file("ssh/{path}") == included
-  result
-}
-
 const newbie = "Host tilde.club\n  User newbie\n"
 const wide_newbie = "Host tilde.club *.club\n  User newbie\n"
 
@@ -668,7 +666,7 @@ test "the block goes above an Include at the top that would override it" with sc
   with_tool(() => {
     file = "# Added by a tool\nInclude config.d/*\n\nHost home\n  Port 2200\n"
     work = "Host work\n  ProxyJump gate.example\n\nHost *\n  User ann\n"
-    result = insert_with(file, "config.d/work", work, newbie)
+    result = insert_into(file, newbie, [("config.d/work", work)])
     expect result.exit_code == 0 and result.stdout == "{newbie}\nHost *\n{file}"
     expect result.stderr.ends_with(
       "tilde.club:\n  - User ann\n  + User newbie\n\nNo other listed host changes (3 checked).\n"
@@ -679,12 +677,8 @@ test "the block goes above an Include at the top that would override it" with sc
 test "it stays below one that keeps another host's setting" with scenarios {
   with_tool(() => {
     defaults = "Host *\n  User ann\n"
-    result = insert_with(
-      "Include mail\n\n{defaults}",
-      "mail",
-      "Host mail.club\n  User post\n",
-      wide_newbie,
-    )
+    mail = "Host mail.club\n  User post\n"
+    result = insert_into("Include mail\n\n{defaults}", wide_newbie, [("mail", mail)])
     expect result.exit_code == 0 and result.stdout == "Include mail\n\n{wide_newbie}\n{defaults}"
     expect result.stderr.contains("(1 checked)")
   })
@@ -693,7 +687,7 @@ test "it stays below one that keeps another host's setting" with scenarios {
 test "a host that an included file jumps through can't change" with scenarios {
   with_tool(() => {
     work = "Host work\n  ProxyJump gate.club\n"
-    result = insert_with("Include work\n\nHost *\n  User ann\n", "work", work, wide_newbie)
+    result = insert_into("Include work\n\nHost *\n  User ann\n", wide_newbie, [("work", work)])
     expect result.exit_code == 1 and result.stdout.is_empty()
     expect result.stderr.contains("it also changes gate.club:")
   })
@@ -702,7 +696,7 @@ test "a host that an included file jumps through can't change" with scenarios {
 test "an included file may have the recommended settings already" with scenarios {
   with_tool(() => {
     file = "Host *.club\n  Include clubs\n\nHost *\n  User ann\n"
-    expect insert_with(file, "clubs", newbie, newbie) == CommandResult {
+    expect insert_into(file, newbie, [("clubs", newbie)]) == CommandResult {
       stdout: file,
       stderr: "\nNo differences: the server has the recommended settings already.\n",
     }
@@ -711,7 +705,7 @@ test "an included file may have the recommended settings already" with scenarios
 
 test "a forward that an included line would clear is refused" with scenarios {
   with_tool(() => {
-    result = insert_with("Include d/*", "d/safe", "\nClearAllForwardings yes", "Host t\n{irc}")
+    result = insert_into("Include d/*", "Host t\n{irc}", [("d/safe", "\nClearAllForwardings yes")])
     expect result.exit_code == 1 and result.stdout.is_empty()
     expect result.stderr.starts_with("untangle: d/safe, line 2: ClearAllForwardings would clear")
   })
@@ -720,9 +714,9 @@ test "a forward that an included line would clear is refused" with scenarios {
 test "insert refuses an Include that it can't follow, and any in the recommendation"
     with scenarios {
   with_tool(() => {
-    expect insert_with("Include more", "more", "Match all", newbie)
+    expect insert_into("Include more", newbie, [("more", "Match all")])
       == failed(2, "more, line 1: Match isn't supported")
-    expect insert_with("Include more", "more", "Port 1", "{newbie}Include more")
+    expect insert_into("Include more", "{newbie}Include more", [("more", "Port 1")])
       == failed(2, "recommended, line 3: Include isn't supported in a recommendation")
   })
 }
@@ -894,9 +888,8 @@ test "so is ProxyJump none with a comment or quotes, even where it doesn't apply
     reason = "ssh would jump through a host named none, {cure}"
     file = "Include clubs\n\nHost home\n  Port 2200\n"
     block = "Host tilde.club\n  ProxyJump {value}\n"
-    expect insert_with(file, "clubs", block, newbie) == failed(2, "clubs, line 2: {reason}")
-    expect run_command("explain ssh/config home --ssh-dir ssh")
-      == failed(2, "clubs, line 2: {reason}")
+    expect insert_into(file, newbie, [("clubs", block)]) == failed(2, "clubs, line 2: {reason}")
+    expect run_command("explain config home --ssh-dir ssh") == failed(2, "clubs, line 2: {reason}")
     expect insert_into(block, "Host tilde.club\n  ProxyJump none\n")
       == failed(2, "config, line 2: {reason}")
     expect insert_into("", block) == failed(2, "recommended, line 2: {reason}")
