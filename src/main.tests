@@ -103,7 +103,7 @@ test "explain leaves a negated host out of a set, and shows an older keyword by 
   })
 }
 
-test "input that explain can't use" with scenarios {
+test "explain refuses input that it can't use" with scenarios {
   with_tool(() => {
     expect run_command("explain gone a") == failed(2, "gone: no such file or folder")
     expect run_command("explain gone{conceal}")
@@ -328,7 +328,8 @@ test "a forward that would be cleared is refused, even if the file has it alread
   })
 }
 
-test "so is one that's cleared for one name of several, or by its own block" with scenarios {
+test "a forward is refused if it's cleared for one name of several, or by its own block"
+    with scenarios {
   with_tool(() => {
     (line, place, name) = each(
       ("Port 1", "config, line 2", "u"),
@@ -353,7 +354,7 @@ test "the differences show each forward that's brought back" with scenarios {
   })
 }
 
-test "and each that's removed" with scenarios {
+test "the differences show each forward that the block clears" with scenarios {
   with_tool(() => {
     file = "Host *\nRemoteForward 1080\n{irc}\nIdentityFile a\n"
     expect insert_into(file, "Host t\nClearAllForwardings yes").stderr.contains(
@@ -499,7 +500,7 @@ test "only the server's names that change are reported, with what each gains" wi
   })
 }
 
-test "input that insert can't use" with scenarios {
+test "insert refuses input that it can't use" with scenarios {
   with_tool(() => {
     expect run_command("insert config gone") == failed(2, "gone: no such file or folder")
     expect run_command("insert config -", input: "Host t\nUsr ann")
@@ -674,7 +675,7 @@ test "the block goes above an Include at the top that would override it" with sc
   })
 }
 
-test "it stays below one that keeps another host's setting" with scenarios {
+test "the block stays below an Include that keeps another host's setting" with scenarios {
   with_tool(() => {
     defaults = "Host *\n  User ann\n"
     mail = "Host mail.club\n  User post\n"
@@ -878,7 +879,8 @@ test "a comma in a comment after ProxyJump is refused" with scenarios {
   })
 }
 
-test "so is ProxyJump none with a comment or quotes, even where it doesn't apply" with scenarios {
+test "ProxyJump none with a comment or quotes is refused, even where it doesn't apply"
+    with scenarios {
   with_tool(() => {
     (value, cure) = each(
       ("None # direct", move_comment),

@@ -207,7 +207,7 @@ test "a revision is safe, and is only refused if no place is" (
 }
 
 // Random files seldom have just one safe place, so this tries every small one.
-test "the same, for every file of three short blocks" {
+test "for every file of three short blocks, a revision is safe, and is only refused if no place is" {
   var choices = List<Section>()
   for glob in [Glob.tilde, :mail, :star] {
     for line in [Line.ann, :bob, :key_a, :key_b] {

@@ -17,24 +17,24 @@ test "the block goes above the first one that matches the server" {
     == "Host t; IdentityFile b; Host *; IdentityFile a"
 }
 
-test "it goes at the end if none does" {
+test "the block goes at the end if none matches the server" {
   expect revised("Host * !t; User ann", "Host t; User bob")
     == "Host * !t; User ann; Host t; User bob"
   expect revised("", "Host t; User bob") == "Host t; User bob"
 }
 
-test "it goes above the settings at the top only if they'd override it" {
+test "the block goes above the settings at the top only if they'd override it" {
   expect revised("User ann; Port 1", "Host t; User bob")
     == "Host t; User bob; Host *; User ann; Port 1"
   expect revised("User bob", "Host t; User bob; Port 1") == "User bob; Host t; User bob; Port 1"
 }
 
-test "it has to win for each of the server's names" {
+test "the block has to win for each of the server's names" {
   expect revised("Host u; User ann; Host t; User bob", "Host t u; User bob")
     == "Host t u; User bob; Host u; User ann; Host t; User bob"
 }
 
-test "it can't go below a block that overrides it for just one of the server's names" {
+test "the block can't go below a block that overrides it for just one of the server's names" {
   file = "Host u; User ann; Host m; User cy; Host t; User cy"
   expect revised(file, "Host {each("t u", "u t")} m*; User bob") fails Conflict { host: ['m'], .. }
 }
@@ -85,7 +85,7 @@ test "a line can't reach another host by filling in what its own line leaves ope
   expect revised("Host m; {own}", "Host t m*; {recommended}") fails Conflict { host: ['m'], .. }
 }
 
-test "such a line is inserted if the other host leaves nothing open" {
+test "a line that could fill a gap is inserted if the other host leaves nothing open" {
   (own, recommended) = each(
     ("ForwardAgent ~/own.sock", "ForwardAgent ~/club.sock"),
     ("ForwardAgent no", "ForwardAgent yes"),
