@@ -1,27 +1,13 @@
 // These tests run the real main, and the real fnmatch, on a simulated machine.
 import server/scenarios { CommandResult, read_file, run_command, start_command, write_file }
-
-const tangled = """
-  # Defaults for work
-  Host * !mail
-    User ann
-    IdentityFile ~/.ssh/work
-
-  Host tilde.club
-    User newbie
-    IdentityFile "~/.ssh/tilde key"
-    IdentityFile ~/.ssh/work
-    Port 2222
-
-  """
-
-fn with_tool(scene: fn()) {
-  scenarios.run(main, autostart: false, files: [("config", tangled)], scene)
+import ./end_to_end/helpers {
+  advice, bracket_warning, conceal, conceal_shown, failed, insert_into, irc, newbie, tangled,
+  wide_newbie, with_tool,
 }
 
-fn failed(exit_code: u8, message: Str) -> CommandResult {
-  CommandResult { exit_code, stderr: "untangle: {message}\n" }
-}
+const work_file = "# Defaults for work\nHost *\n  User ann\n\nHost home\n  Port 2200\n"
+const earlier = "Host earlier\n  User kept\n"
+const move_comment = "so move the comment to a line of its own"
 
 const tilde_report = """
   Settings for tilde.club:
@@ -115,8 +101,6 @@ test "explain refuses input that it can't use" with scenarios {
     expect run_command("explain config a") == failed(2, "config, line 2: Match isn't supported")
   })
 }
-
-const advice = "Host tilde.club\n  User newbie\n  IdentityFile ~/.ssh/tilde\n"
 
 const advice_report = """
 
@@ -235,19 +219,6 @@ test "a pasted block keeps its comment, and takes the file's line endings" with 
   })
 }
 
-// Each of `included` is a path in the ssh folder, and its text. No file of the member's may change.
-fn insert_into(file: Str, block: Str, included: [(Str, Str)] = []) -> CommandResult {
-  write_file("config", file)
-  write_file("recommended", block)
-  for (path, text) in included { write_file("ssh/{path}", text) }
-
-  options = if included.is_empty() { "" } else { "--ssh-dir ssh" }
-  result = run_command("insert config recommended {options}")
-  expect read_file("config") == file
-  for (path, text) in included { expect read_file("ssh/{path}") == text }
-  result
-}
-
 test "a host that either file jumps through can't change" with scenarios {
   with_tool(() => {
     (file, line) = each(
@@ -314,8 +285,6 @@ test "explain doesn't list a jump host" with scenarios {
     expect run_command("explain config") == run_command("explain config work")
   })
 }
-
-const irc = "LocalForward 6667 localhost:6667"
 
 test "a forward that would be cleared is refused, even if the file has it already" with scenarios {
   with_tool(() => {
@@ -425,11 +394,6 @@ test "insert warns of a line that some ssh can't read" with scenarios {
   })
 }
 
-fn bracket_warning(file: Str, line: Int) -> Text {
-  "untangle: warning: {file}, line {line}: "
-    + "[...] is read as a set of characters here, but OpenSSH takes it literally\n"
-}
-
 test "insert warns of brackets in either file, even in a negated pattern" with scenarios {
   with_tool(() => {
     result = run_command("insert config -", input: "# ours\nHost t t[12]\nPort 1")
@@ -441,10 +405,6 @@ test "insert warns of brackets in either file, even in a negated pattern" with s
       .starts_with("{bracket_warning("config", 1)}{bracket_warning("config", 3)}\nDifferences:")
   })
 }
-
-// This color code hides what follows it, and io.print_error would let it through.
-const conceal = "\u{1b}[8m"
-const conceal_shown = "\u{fffd}[8m"
 
 test "the differences show the member's control characters, and the file keeps them"
     with scenarios {
@@ -660,9 +620,6 @@ test "what's refused in the member's file is refused in an included one" with sc
   })
 }
 
-const newbie = "Host tilde.club\n  User newbie\n"
-const wide_newbie = "Host tilde.club *.club\n  User newbie\n"
-
 test "the block goes above an Include at the top that would override it" with scenarios {
   with_tool(() => {
     file = "# Added by a tool\nInclude config.d/*\n\nHost home\n  Port 2200\n"
@@ -722,8 +679,6 @@ test "insert refuses an Include that it can't follow, and any in the recommendat
   })
 }
 
-const work_file = "# Defaults for work\nHost *\n  User ann\n\nHost home\n  Port 2200\n"
-
 test "--output gets what would have been printed, and - is standard output" with scenarios {
   with_tool(() => {
     printed = insert_into(work_file, newbie)
@@ -756,8 +711,6 @@ test "--output replaces a longer file, even if there's nothing to add" with scen
       == CommandResult { stdout: file, stderr: summary }
   })
 }
-
-const earlier = "Host earlier\n  User kept\n"
 
 test "a refusal neither creates nor changes the output" with scenarios {
   with_tool(() => {
@@ -866,8 +819,6 @@ test "two runs can save to one output at the same time" with scenarios {
     scenarios.check_concurrent(command, command, first_input: newbie, second_input: advice)
   })
 }
-
-const move_comment = "so move the comment to a line of its own"
 
 test "a comma in a comment after ProxyJump is refused" with scenarios {
   with_tool(() => {
