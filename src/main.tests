@@ -1,59 +1,13 @@
 // These tests run the real main, and the real fnmatch, on a simulated machine.
 import server/scenarios { CommandResult, read_file, run_command, start_command, write_file }
 import ./end_to_end/helpers {
-  advice, bracket_warning, conceal, conceal_shown, failed, insert_into, irc, newbie, tangled,
-  wide_newbie, with_tool,
+  advice, bracket_warning, conceal, conceal_shown, failed, insert_into, irc, newbie, wide_newbie,
+  with_tool,
 }
 
 const work_file = "# Defaults for work\nHost *\n  User ann\n\nHost home\n  Port 2200\n"
 const earlier = "Host earlier\n  User kept\n"
 const move_comment = "so move the comment to a line of its own"
-
-const tilde_report = """
-  Settings for tilde.club:
-    SETTING       LINE  BLOCK            EFFECT                VALUE
-    User             3  Host * !mail     wins                  ann
-    User             7  Host tilde.club  overridden by line 3  newbie
-    IdentityFile     4  Host * !mail     adds                  ~/.ssh/work
-    IdentityFile     8  Host tilde.club  adds                  "~/.ssh/tilde key"
-    IdentityFile     9  Host tilde.club  repeats line 4        ~/.ssh/work
-    Port            10  Host tilde.club  wins                  2222
-
-  """
-
-test "explain traces each setting" with scenarios {
-  with_tool(() => {
-    expect run_command("explain config tilde.club") == CommandResult { stdout: tilde_report }
-  })
-}
-
-test "explain covers each host that's named, in that order" with scenarios {
-  with_tool(() => {
-    expect run_command("explain config tilde.club mail")
-      == CommandResult { stdout: "{tilde_report}\nNo line applies to mail.\n" }
-  })
-}
-
-test "with no host, explain covers all that are listed" with scenarios {
-  with_tool(() => {
-    expect run_command("explain config")
-      == CommandResult { stdout: "No line applies to mail.\n\n{tilde_report}" }
-
-    write_file("config", "Host *\nUser ann\n")
-    expect run_command("explain config") == failed(2, "config lists no host, so name one after it")
-  })
-}
-
-test "explain shows the top of the file, and rival proxies together" with scenarios {
-  with_tool(() => {
-    write_file("config", "ProxyJump gate\nHost a\nPort 1\nProxyCommand nc '%h' %p\n")
-    expect run_command("explain config a").stdout.lines()[2..] == [
-      "  ProxyJump        1  (top of file)  wins                  gate",
-      "  ProxyCommand     4  Host a         overridden by line 1  nc '%h' %p",
-      "  Port             3  Host a         wins                  1",
-    ]
-  })
-}
 
 test "brackets match as in fnmatch, with a warning" with scenarios {
   with_tool(() => {
@@ -61,31 +15,6 @@ test "brackets match as in fnmatch, with a warning" with scenarios {
     result = run_command("explain config web1")
     expect result.exit_code == 0 and result.stdout.contains("wins    ann")
     expect result.stderr.starts_with("untangle: warning: config, line 1: [...] is read as a set")
-  })
-}
-
-const web_report = """
-  Settings for web1:
-    SETTING       LINE  BLOCK               EFFECT                VALUE
-    ProxyJump        1  (top of file)       wins                  gate
-    ProxyCommand     3  Host web[12] !web2  overridden by line 1  nc %h %p
-    TCPKeepAlive     4  Host web[12] !web2  wins                  no
-    TCPKeepAlive     6  Host *              overridden by line 4  yes
-
-  Settings for web2:
-    SETTING       LINE  BLOCK          EFFECT  VALUE
-    ProxyJump        1  (top of file)  wins    gate
-    TCPKeepAlive     6  Host *         wins    yes
-
-  """
-
-test "explain leaves a negated host out of a set, and shows an older keyword by its current name"
-    with scenarios {
-  with_tool(() => {
-    web = "Host web[12] !web2\n  ProxyCommand nc %h %p\n  KeepAlive no\n"
-    write_file("config", "ProxyJump gate\n{web}Host *\n  TCPKeepAlive yes\n")
-    expect run_command("explain config web1 web2")
-      == CommandResult { stdout: web_report, stderr: bracket_warning("config", 2) }
   })
 }
 
@@ -99,123 +28,6 @@ test "explain refuses input that it can't use" with scenarios {
 
     write_file("config", "Host a\nMatch all\n")
     expect run_command("explain config a") == failed(2, "config, line 2: Match isn't supported")
-  })
-}
-
-const advice_report = """
-
-  Differences:
-  @@ -1,3 +1,7 @@
-  +Host tilde.club
-  +  User newbie
-  +  IdentityFile ~/.ssh/tilde
-  +
-   # Defaults for work
-   Host * !mail
-     User ann
-
-  Settings for tilde.club:
-    - User ann
-    + User newbie
-    + IdentityFile ~/.ssh/tilde
-      IdentityFile ~/.ssh/work
-      IdentityFile "~/.ssh/tilde key"
-
-  No other listed host changes (1 checked).
-
-  """
-
-test "insert prints the revised file and the differences, and saves nothing" with scenarios {
-  with_tool(() => {
-    write_file("advice", advice)
-    expected = CommandResult { stdout: "{advice}\n{tangled}", stderr: advice_report }
-    expect run_command("insert config advice") == expected
-    expect run_command("insert config -", input: advice) == expected
-    expect read_file("config") == tangled
-  })
-}
-
-test "a key that moves up is shown as a new order" with scenarios {
-  with_tool(() => {
-    write_file("config", "Host *\nUser ann\nIdentityFile a\nIdentityFile b\n")
-    report = run_command("insert config -", input: "Host t\nIdentityFile b\nUser bob").stderr
-    expect report.contains(
-      "t:\n    IdentityFile b\n    IdentityFile a\n    (IdentityFile has a new order)\n"
-    )
-  })
-}
-
-test "a new order is shown beside a new key, and only for keys that the server had" with scenarios {
-  with_tool(() => {
-    write_file("config", "Host *\nIdentityFile a\nIdentityFile b\n")
-    (key, is_reordered) = each(("a", false), ("b", true))
-    pasted = "Host t\nIdentityFile c\nIdentityFile {key}"
-    expect run_command("insert config -", input: pasted).stderr.contains("new order")
-      == is_reordered
-  })
-}
-
-test "the last line counts the other hosts, and a negated wildcard covers none" with scenarios {
-  with_tool(() => {
-    result = run_command("insert config - --keep far --keep mail", input: "Host t !m*\nPort 1")
-    expect result.stderr.ends_with("No other listed host changes (3 checked).\n")
-  })
-}
-
-test "inserting the same block again adds nothing" with scenarios {
-  with_tool(() => {
-    revised = run_command("insert config -", input: advice).stdout
-    write_file("config", revised)
-    expect run_command("insert config -", input: advice) == CommandResult {
-      stdout: revised,
-      stderr: "\nNo differences: the server has the recommended settings already.\n",
-    }
-  })
-}
-
-const refusal = """
-  there's no safe place for the block. Wherever it takes effect, it also changes old.club:
-    - User ann
-    + User newbie
-  Add !old.club to its Host line, or pass --server old.club if that's the same server.
-  """
-
-test "with no safe place, insert prints no file, and its advice works" with scenarios {
-  with_tool(() => {
-    wide = "Host tilde.club *.club\nUser newbie\n"
-    expect run_command("insert config - --keep old.club", input: wide) == failed(1, refusal)
-
-    write_file("config", "{tangled}Host old.club\n")
-    expect run_command("insert config -", input: wide) == failed(1, refusal)
-    expect run_command(
-      "insert config -",
-      input: wide.replace("*.club", "*.club !old.club"),
-    ).exit_code == 0
-    result = run_command("insert config - --server old.club", input: wide)
-    expect result.exit_code == 0 and result.stderr.contains("Settings for old.club:")
-    expect result.stderr.ends_with("any unlisted host that its wildcards match.\n")
-  })
-}
-
-test "a time that would replace another host's none is a change to that host" with scenarios {
-  with_tool(() => {
-    result = insert_into(
-      "Host mail.club\n  ServerAliveInterval none\n",
-      "Host tilde.club *.club\n  ServerAliveInterval 60\n",
-    )
-    expect result.exit_code == 1 and result.stdout.is_empty()
-    expect result.stderr.contains("it also changes mail.club:")
-  })
-}
-
-test "a pasted block keeps its comment, and takes the file's line endings" with scenarios {
-  with_tool(() => {
-    file = "Host work\r\n  Port 2200"
-    write_file("config", file)
-    pasted = "\n# From the wiki\nHost *.club\n  User newbie\n\n"
-    result = run_command("insert config - --server tilde.club", input: pasted)
-    expect result.exit_code == 0 and result.stderr.contains("any unlisted host")
-    expect result.stdout == "{file}\r\n\r\n# From the wiki\r\nHost *.club\r\n  User newbie\r\n"
   })
 }
 
@@ -448,15 +260,6 @@ test "no report or refusal has a control character from a name or a value" with 
     expect result.exit_code == exit_code
     expect shown.contains(if command.contains(host) { "m\u{fffd}c" } else { conceal_shown })
     expect not shown.has(0x1b)
-  })
-}
-
-test "only the server's names that change are reported, with what each gains" with scenarios {
-  with_tool(() => {
-    write_file("config", "Host u\nPort 1\n")
-    expect run_command("insert config -", input: "Host t u\nPort 1").stderr.ends_with(
-      " Port 1\n\nSettings for t:\n  + Port 1\n\nNo other listed host changes (0 checked).\n"
-    )
   })
 }
 
