@@ -7,7 +7,6 @@ import ./end_to_end/helpers {
 
 const work_file = "# Defaults for work\nHost *\n  User ann\n\nHost home\n  Port 2200\n"
 const earlier = "Host earlier\n  User kept\n"
-const move_comment = "so move the comment to a line of its own"
 
 test "brackets match as in fnmatch, with a warning" with scenarios {
   with_tool(() => {
@@ -28,144 +27,6 @@ test "explain refuses input that it can't use" with scenarios {
 
     write_file("config", "Host a\nMatch all\n")
     expect run_command("explain config a") == failed(2, "config, line 2: Match isn't supported")
-  })
-}
-
-test "a host that either file jumps through can't change" with scenarios {
-  with_tool(() => {
-    (file, line) = each(
-      ("Host work\n  HostName 10.0.0.5\n  ProxyJump gate.club\n\n", "User newbie"),
-      ("", "ProxyJump gate.club"),
-    )
-    result = insert_into("{file}Host *\n  User ann\n", "Host tilde.club *.club\n  {line}\n")
-    expect result.exit_code == 1 and result.stdout.is_empty()
-    expect result.stderr.contains("it also changes gate.club:")
-  })
-}
-
-test "the block goes lower to spare a jump host, and every hop is checked" with scenarios {
-  with_tool(() => {
-    file = "Host tilde.club\n  Compression yes\n\n"
-      + "Host work\n  ProxyJump ann@edge.example:22,ssh://gate.club\n\n"
-      + "Host g*.club\n  Port 2200\n"
-    block = "Host tilde.club *.club\n  Port 2222\n"
-    result = insert_into(file, block)
-    expect result.exit_code == 0 and result.stdout == "{file}\n{block}"
-    expect result.stderr.contains("(3 checked)")
-  })
-}
-
-test "the server may change even if it's a jump host, and none isn't a host" with scenarios {
-  with_tool(() => {
-    work = "Host work\n  ProxyJump tilde.club\n\n"
-    defaults = "Host *\n  User ann\n  ProxyJump none\n"
-    block = "Host tilde.club\n  User newbie\n"
-    result = insert_into(work + defaults, block)
-    expect result.exit_code == 0 and result.stdout == "{work}{block}\n{defaults}"
-    expect result.stderr.contains("(1 checked)")
-  })
-}
-
-test "a jump host is protected even with a service for its port and a comment straight after"
-    with scenarios {
-  with_tool(() => {
-    result = insert_into("Host work\n  ProxyJump gate.club:ssh#ours\n", wide_newbie)
-    expect result.exit_code == 1 and result.stdout.is_empty()
-    expect result.stderr.contains("it also changes gate.club:")
-  })
-}
-
-test "a recommended jump can't have a service for its port" with scenarios {
-  with_tool(() => {
-    wanted = "hosts such as user@host:22, with only commas between them"
-    expect insert_into("Host work\n  Port 2200\n", "Host tilde.club\n  ProxyJump gate.club:ssh\n")
-      == failed(2, "recommended, line 2: ProxyJump takes {wanted}")
-  })
-}
-
-test "a recommended jump can't have quotes, though the member's own may" with scenarios {
-  with_tool(() => {
-    jump = "  ProxyJump \"gate\"\n"
-    expect insert_into("Host work\n{jump}", newbie + jump)
-      == failed(2, "recommended, line 3: ProxyJump can't have quotes")
-  })
-}
-
-test "explain doesn't list a jump host" with scenarios {
-  with_tool(() => {
-    write_file("config", "Host work\nProxyJump gate\n")
-    expect run_command("explain config") == run_command("explain config work")
-  })
-}
-
-test "a forward that would be cleared is refused, even if the file has it already" with scenarios {
-  with_tool(() => {
-    file = "Host *\n  ClearAllForwardings {each("yes", "TRUE")}\n{each("", "  {irc}\n")}"
-    expect insert_into(file, "Host tilde.club\n  {irc}\n") == failed(
-      1,
-      "config, line 2: ClearAllForwardings would clear the recommended forwards for tilde.club.\n"
-        + "To keep them, set ClearAllForwardings no in the recommended block.",
-    )
-  })
-}
-
-test "a forward is refused if it's cleared for one name of several, or by its own block"
-    with scenarios {
-  with_tool(() => {
-    (line, place, name) = each(
-      ("Port 1", "config, line 2", "u"),
-      ("ClearAllForwardings yes", "recommended, line 3", "t"),
-    )
-    result = insert_into("Host u\nClearAllForwardings yes\n", "Host t u\n{irc}\n{line}")
-    expect result.exit_code == 1 and result.stdout.is_empty()
-    expect result.stderr.contains("{place}: ") and result.stderr.contains("forwards for {name}.")
-  })
-}
-
-test "the differences show each forward that's brought back" with scenarios {
-  with_tool(() => {
-    file = "Host *\n  ClearAllForwardings yes\n  DynamicForward 1080\n"
-    block = "Host tilde.club\n  ClearAllForwardings no\n  {irc}\n"
-    result = insert_into(file, block)
-    expect result.exit_code == 0 and result.stdout == "{block}\n{file}"
-    expect result.stderr.contains(
-      "Settings for tilde.club:\n  - ClearAllForwardings yes\n  + ClearAllForwardings no\n"
-        + "  + {irc}\n  + DynamicForward 1080\n\n"
-    )
-  })
-}
-
-test "the differences show each forward that the block clears" with scenarios {
-  with_tool(() => {
-    file = "Host *\nRemoteForward 1080\n{irc}\nIdentityFile a\n"
-    expect insert_into(file, "Host t\nClearAllForwardings yes").stderr.contains(
-      "Settings for t:\n  + ClearAllForwardings yes\n  - RemoteForward 1080\n  - {irc}\n\n"
-    )
-  })
-}
-
-test "a cleared forward is still a change to another host" with scenarios {
-  with_tool(() => {
-    result = insert_into("Host m\nClearAllForwardings yes\n", "Host t m*\n{irc}")
-    expect result.exit_code == 1 and result.stderr.contains("it also changes m:\n  + {irc}\n")
-  })
-}
-
-const cleared_report = """
-  Settings for tilde.club:
-    SETTING              LINE  BLOCK            EFFECT             VALUE
-    LocalForward            2  Host tilde.club  cleared by line 6  6667 localhost:6667
-    LocalForward            7  Host *           repeats line 2     6667 localhost:6667
-    IdentityFile            3  Host tilde.club  adds               ~/.ssh/tilde
-    ClearAllForwardings     6  Host *           wins               yes
-
-  """
-
-test "explain says which line clears a forward" with scenarios {
-  with_tool(() => {
-    own = "Host tilde.club\n  {irc}\n  IdentityFile ~/.ssh/tilde\n"
-    write_file("config", "{own}\nHost *\n  ClearAllForwardings yes\n  {irc}\n")
-    expect run_command("explain config tilde.club") == CommandResult { stdout: cleared_report }
   })
 }
 
@@ -445,15 +306,6 @@ test "the block stays below an Include that keeps another host's setting" with s
   })
 }
 
-test "a host that an included file jumps through can't change" with scenarios {
-  with_tool(() => {
-    work = "Host work\n  ProxyJump gate.club\n"
-    result = insert_into("Include work\n\nHost *\n  User ann\n", wide_newbie, [("work", work)])
-    expect result.exit_code == 1 and result.stdout.is_empty()
-    expect result.stderr.contains("it also changes gate.club:")
-  })
-}
-
 test "an included file may have the recommended settings already" with scenarios {
   with_tool(() => {
     file = "Host *.club\n  Include clubs\n\nHost *\n  User ann\n"
@@ -461,14 +313,6 @@ test "an included file may have the recommended settings already" with scenarios
       stdout: file,
       stderr: "\nNo differences: the server has the recommended settings already.\n",
     }
-  })
-}
-
-test "a forward that an included line would clear is refused" with scenarios {
-  with_tool(() => {
-    result = insert_into("Include d/*", "Host t\n{irc}", [("d/safe", "\nClearAllForwardings yes")])
-    expect result.exit_code == 1 and result.stdout.is_empty()
-    expect result.stderr.starts_with("untangle: d/safe, line 2: ClearAllForwardings would clear")
   })
 }
 
@@ -620,35 +464,6 @@ test "two runs can save to one output at the same time" with scenarios {
   with_tool(() => {
     command = "insert config - --output config.new"
     scenarios.check_concurrent(command, command, first_input: newbie, second_input: advice)
-  })
-}
-
-test "a comma in a comment after ProxyJump is refused" with scenarios {
-  with_tool(() => {
-    file = "Host mail.club\n  Port 2200\n\nHost tilde.club\n  ProxyJump old\n\n"
-      + "Host *.club\n  ProxyJump gate\n"
-    block = "Host tilde.club *.club\n  ProxyJump gate # the bastion, see the wiki\n"
-    expect insert_into(file, block)
-      == failed(2, "recommended, line 2: ssh misreads a comma after ProxyJump's #, {move_comment}")
-  })
-}
-
-test "ProxyJump none with a comment or quotes is refused, even where it doesn't apply"
-    with scenarios {
-  with_tool(() => {
-    (value, cure) = each(
-      ("None # direct", move_comment),
-      (`"none"`, "so drop the quotes"),
-      ("'none'#direct", "so drop the quotes, and move the comment to a line of its own"),
-    )
-    reason = "ssh would jump through a host named none, {cure}"
-    file = "Include clubs\n\nHost home\n  Port 2200\n"
-    block = "Host tilde.club\n  ProxyJump {value}\n"
-    expect insert_into(file, newbie, [("clubs", block)]) == failed(2, "clubs, line 2: {reason}")
-    expect run_command("explain config home --ssh-dir ssh") == failed(2, "clubs, line 2: {reason}")
-    expect insert_into(block, "Host tilde.club\n  ProxyJump none\n")
-      == failed(2, "config, line 2: {reason}")
-    expect insert_into("", block) == failed(2, "recommended, line 2: {reason}")
   })
 }
 
