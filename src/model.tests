@@ -95,49 +95,54 @@ test "each host's settings agree with the model" (top: Lines, sections: Sections
   expect actual(file_of(top, sections), name) == model(all_sections(top, sections), name)
 }
 
-data Numbered { line: Line, number: Int, heading: Text }
+// A line that applies to a host, with its place and its block as explain writes them.
+data Traced { line: Line, place: Text, heading: Text }
 
-fn numbered_lines(top: Lines, sections: [Section], name: Name) -> List<Numbered> {
-  var found = List<Numbered>(), number = 0
+fn traced_lines(top: Lines, sections: [Section], name: Name) -> List<Traced> {
+  var found = List<Traced>(), number = 0
   for index, section in all_sections(top, sections) {
     heading = if index == 0 { "(top of file)" } else { section.heading() }
     if index > 0 { number += 2 }
     for line in section.lines {
       number += 1
-      if section.covers(name) { found.push(Numbered { line, number, heading }) }
+      if section.covers(name) { found.push(Traced { line, place: "{number}", heading }) }
     }
   }
 
   found
 }
 
-// Returns the row that explain should print for one of `lines`, with single spaces.
-fn model_row(row: Numbered, lines: [Numbered]) -> Text {
-  first = lines.filter(other => if row.line.adds {
+// Returns the rows that explain should print, with single spaces. Those of a setting are together.
+fn model_rows(lines: [Traced]) -> List<Text> {
+  List
+    .filled_by(lines.size, at => at)
+    .sorted_by(at => lines.find_where(other => other.line.setting == lines[at].line.setting) else 0)
+    .map(at => model_row(lines, at))
+}
+
+// This goes by position, since a file that's included twice has two lines at each place.
+fn model_row(lines: [Traced], at: Int) -> Text {
+  row = lines[at]
+  rival = lines[..at].first_where(other => if row.line.adds {
     other.line == row.line
   } else {
     other.line.setting == row.line.setting
-  })[0]
+  })
 
   clearing = lines.first_where(other => other.line.setting == "clear")
-  effect = if first == row and row.line is :forward and clearing is some(by) and by.line is :clear {
-    "cleared by line {by.number}"
-  } else if first == row {
-    if row.line.adds { "adds" } else { "wins" }
-  } else if first.line == row.line {
-    "repeats line {first.number}"
-  } else {
-    "overridden by line {first.number}"
+  effect = match rival {
+    some(first) if first.line == row.line => "repeats line {first.place}"
+    some(first) => "overridden by line {first.place}"
+    none if row.line is :forward and clearing is some(by) and by.line is :clear =>
+      "cleared by line {by.place}"
+    none => if row.line.adds { "adds" } else { "wins" }
   }
 
-  row.line.text.replace(" ", " {row.number} {row.heading} {effect} ")
+  row.line.text.replace(" ", " {row.place} {row.heading} {effect} ")
 }
 
 test "explain's whole report agrees with the model" (top: Lines, sections: Sections, name: Name) {
-  lines = numbered_lines(top, sections, name)
-  rows = lines
-    .sorted_by(row => lines.find_where(other => other.line.setting == row.line.setting) else 0)
-    .map(row => model_row(row, lines))
+  rows = model_rows(traced_lines(top, sections, name))
   expected: List<Text> = if rows.is_empty() {
     ["No line applies to {name.text}."]
   } else {
@@ -272,11 +277,9 @@ fn Tree.files(self) -> includes.Files {
   files
 }
 
-data Read { line: Line, place: Text, heading: Text }
-
 // Reads a line at a time, as ssh does, and returns those that apply.
-fn Tree.lines_for(self, name: Name, items: [Item], level: Int, holder: Str) -> List<Read> {
-  var found = List<Read>(), heading: Text = holder, is_active = true
+fn Tree.lines_for(self, name: Name, items: [Item], level: Int, holder: Str) -> List<Traced> {
+  var found = List<Traced>(), heading: Text = holder, is_active = true
   for index, item in items {
     if item.section() is some(section) {
       heading = section.heading()
@@ -286,7 +289,7 @@ fn Tree.lines_for(self, name: Name, items: [Item], level: Int, holder: Str) -> L
     if not is_active { continue }
     if item is :line(line) {
       place = if level == 0 { "{index + 1}" } else { "{file_names[level]}:{index + 1}" }
-      found.push(Read { line, place, heading })
+      found.push(Traced { line, place, heading })
     }
 
     for target in item.targets(level) {
@@ -306,22 +309,7 @@ fn Tree.model(self, own: [Item], name: Name) -> List<Line> {
 }
 
 test "with included files, explain agrees with the model" (tree: Tree, name: Name) {
-  lines = tree.lines_for(name, tree.own, 0, "(top of file)")
-
-  // The rows are worked out for lines that are numbered in the order that they're read.
-  numbered = List.filled_by(lines.size, at => Numbered {
-    line: lines[at].line,
-    number: 1000 + at,
-    heading: lines[at].heading,
-  })
-
-  var rows = numbered
-    .sorted_by(row => numbered.find_where(other => other.line.setting == row.line.setting) else 0)
-    .map(row => model_row(row, numbered))
-  for at, each in lines {
-    rows = rows.map(row => row.replace("{1000 + at}", each.place))
-  }
-
+  rows = model_rows(tree.lines_for(name, tree.own, 0, "(top of file)"))
   blocks = includes.parse(text_of(tree.own, 0), tree.files())
   report = explain.report(blocks, hosts.look_up([copy name.text.bytes], blocks)[0]).lines()
   expect report[min(2, report.size)..].map(line => line.words().list().join(" ")) == rows
