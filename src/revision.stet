@@ -44,20 +44,14 @@ pub fn revise(
       and audience.servers.any(server => hosts.applies(block, server))
   )
 
-  if usual is some(place) {
-    proposal = splice.insert(text, recommended.lines, own[place])
-    if check(blocks, includes.parse(proposal.text, files), recommended.block, audience) is none {
-      return proposal
-    }
+  var place = usual else lowest
+  loop {
+    proposal = splice.insert(text, recommended.lines, own.get(place))
+    revised = includes.parse(proposal.text, files)
+    conflict = check(blocks, revised, recommended.block, audience) else return proposal
+    if place == lowest { fail conflict }
+    place = lowest
   }
-
-  proposal = splice.insert(text, recommended.lines, own.get(lowest))
-  if check(blocks, includes.parse(proposal.text, files), recommended.block, audience)
-      is some(conflict) {
-    fail conflict
-  }
-
-  proposal
 }
 
 // Whether the file is left alone just if the server has the recommended settings already, and
@@ -295,19 +289,19 @@ fn keeps_the_rest(before: [Block], after: [Block], recommended: Block, host: Hos
   wanted = resolve.effective([recommended], host)
   has = resolve.effective(after, host)
   names = had.keys() + wanted.keys() + has.keys()
-  is_right = names.all(
+  all_merge = names.all(
     name => merges(name, had.get(name) else [], wanted.get(name) else [], has.get(name) else [])
   )
 
   prove every name: Text {
-    if is_right {
+    if all_merge {
       is_merged(name, had.get(name) else [], wanted.get(name) else [], has.get(name) else [])
     }
   } by {
     cases names.has(name)
   }
 
-  is_right
+  all_merge
 }
 
 fn merges(name: Text, had: [Value], wanted: [Value], has: [Value]) -> Bool {
