@@ -24,8 +24,8 @@ spec fn blocks_in(found: Found) -> [Block] {
   if found is :file(name, text) and config.parse(text, name) returns blocks { blocks } else { [] }
 }
 
-// The ticket's rule. A host gets the lines of each block that applies to it, and in the place of an
-// Include, those that it gets from the included files. So nothing comes by way of any other block.
+// A host gets the lines of each block that applies to it, and in the place of an Include, those
+// that it gets from the included files. So nothing comes by way of any other block.
 spec fn lines_for(host: Host, blocks: [Block], files: Files, levels: Int) -> [Setting] {
   decreases (max(levels, 0), 1, blocks.size)
 
@@ -242,7 +242,7 @@ fn inside(holder: Block, inner: Block) -> Block {
   }
 }
 
-// So a file with no Include means what it always did.
+// Where there's no Include, a host gets just the lines of the blocks that apply to it.
 proof fn plain_blocks_stay(host: Host, blocks: [Block], files: Files, levels: Int) {
   require blocks.all(block => block.settings.all(line => not line.is_include()))
   claim lines_for(host, blocks, files, levels) == matching_lines(blocks, host)

@@ -47,9 +47,8 @@ pub fn parse(text: [u8]) -> Recommendation {
 
   blocks = config.parse(text)
 
-  // This comes first because those lines tend to stand above the Host line, or beside an unknown
-  // keyword. A later check would report that, and the member would mend it only to be refused
-  // again.
+  // These two come first, since they often stand above the Host line or beside an unknown keyword.
+  // A later check would report that, and the member would mend it only to be refused again.
   refuse_include_and_ignore_unknown(blocks)
 
   block = only_block(blocks)

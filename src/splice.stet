@@ -7,7 +7,7 @@ pub data Spliced { text: List<u8>, at: Size }
 
 // Whether the new file is all of the old one, with whole lines added in one place. If the old one's
 // last line had no ending, it may be given one.
-pub spec fn only_adds_lines(before: [u8], spliced: Spliced) -> Bool {
+spec fn only_adds_lines(before: [u8], spliced: Spliced) -> Bool {
   after = spliced.text
   at = spliced.at
   if at > before.size or after.size <= before.size { return false }
@@ -42,7 +42,6 @@ spec fn starts_line(text: [u8], at: Int) -> Bool { at == 0 or text.get(at - 1) =
 
 // Adds `lines` above the block `next` of `text`, or at the end if there's none.
 pub fn insert(text: [u8], lines: [List<u8>], next: Block?) -> Spliced {
-  claim only_adds_lines(text, result)
   claim adds_just(text, result, lines)
 
   at = if next is some(block) { start_with_comments(text, block.line) } else { text.size }
