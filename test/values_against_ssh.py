@@ -6,17 +6,10 @@ import functools
 import os
 import random
 import re
-import shutil
-import subprocess
-import sys
-import tempfile
 from concurrent.futures import ThreadPoolExecutor
 from pathlib import Path
 
-if not shutil.which("ssh"):
-    with open(os.environ["SKIP_FILE"], "w") as skip:
-        skip.write("ssh isn't installed")
-    sys.exit(0)
+from ssh_helpers import insert, settings_or_none, skip_without_ssh, ssh
 
 # The names come from the source, so that a new keyword is tried without being added here.
 SOURCE = (Path(__file__).parent.parent / "src/keywords.stet").read_text()
@@ -78,6 +71,12 @@ PAST_LIMITS = [
     "ProxyJump gate/22x", "PermitRemoteOpen a/b:1", "CanonicalDomains a..b",
 ]
 
+# The member's file has a line that this ssh can only read because of another.
+KEYCHAIN = "IgnoreUnknown UseKeychain\nUseKeychain yes\n"
+
+OTHER = "127.0.0.1"  # With CanonicalizePermittedCNAMEs, even ssh -G would look a name up.
+SERVER = "127.0.0.2"
+
 
 def damaged(line):
     keyword, value = line.split(" ", 1)
@@ -94,27 +93,9 @@ def damaged(line):
     ])
 
 
-OTHER = "127.0.0.1"  # With CanonicalizePermittedCNAMEs, even ssh -G would look a name up.
-SERVER = "127.0.0.2"
-
-
-def run_on(text, command, given=""):
-    with tempfile.NamedTemporaryFile("w", dir=".") as file:
-        file.write(text)
-        file.flush()
-        return subprocess.run(command(file.name), input=given, capture_output=True, text=True)
-
-
-def insert(text, block):
-    return run_on(text, lambda file: [os.environ["PROGRAM"], "insert", file, "-"], block)
-
-
 @functools.cache
 def other_settings(text):
-    """Returns none if ssh can't read the file."""
-    result = run_on(text, lambda file: ["ssh", "-G", "-F", file, OTHER])
-    lines = list(dict.fromkeys(result.stdout.splitlines()))  # ssh lists a repeated SendEnv twice.
-    return lines if result.returncode == 0 else None
+    return settings_or_none(text, OTHER)
 
 
 def outcome_of(line):
@@ -125,6 +106,49 @@ def outcome_of(line):
     if "it will stop for every host" in result.stderr:
         return "warned"
     return "fine" if other_settings(result.stdout) else "fatal"
+
+
+def recommend_every_line():
+    """Returns the outcome of each good, damaged and misplaced value."""
+    lines = GOOD_LINES + PAST_LIMITS + [damaged(line) for line in GOOD_LINES * 6]
+    lines += [f"{keyword} {value}" for keyword in KEYWORDS for value in ANYWHERE]
+    lines += [f"{keyword} 1 ${{UNSET}}/a" for keyword in ("LocalForward", "RemoteForward")]
+    with ThreadPoolExecutor(2) as pool:
+        return dict(zip(lines, pool.map(outcome_of, lines)))
+
+
+def check_good_values(outcomes):
+    """A good value is accepted with no warning, and ssh reads it."""
+    doubted = [line for line in GOOD_LINES if outcomes[line] != "fine"]
+    assert not doubted, doubted
+
+
+def check_accepted_values(outcomes):
+    """ssh can read whatever is accepted with no warning."""
+    fatal = [line for line, outcome in outcomes.items() if outcome == "fatal"]
+    assert not fatal, f"{len(fatal)} accepted lines stop ssh for every host: {fatal[:20]}"
+
+
+def breaks_own_file(text, line):
+    """Whether ssh stops for the server after the insertion, though it can read either part alone."""
+    block = f"Host {SERVER}\n  {line}\n"
+    result = insert(text, block)
+    assert result.returncode == 0, result
+    can_read = [ssh(each, SERVER).returncode == 0 for each in (text, block, result.stdout)]
+    assert can_read[0], text
+    return can_read[1] and not can_read[2]
+
+
+def check_own_file(outcomes):
+    """No accepted keyword makes ssh reject a line of the member's own."""
+    one_per_keyword = {line.split()[0]: line for line, outcome in outcomes.items() if outcome == "fine"}
+    assert len(one_per_keyword) >= 80, len(one_per_keyword)
+    breaking = [
+        (heading, line)
+        for heading in ("", "Host *\n") for line in one_per_keyword.values()
+        if breaks_own_file(heading + KEYCHAIN, line)
+    ]
+    assert not breaking, f"{len(breaking)} accepted lines make ssh reject the member's own: {breaking}"
 
 
 def effect_on_other(own, recommended):
@@ -138,52 +162,25 @@ def effect_on_other(own, recommended):
     return "spared" if other_settings(result.stdout) == other_settings(text) else "changed"
 
 
-def breaks_own_file(text, line):
-    """Whether ssh stops for the server after the insertion, though it can read either part alone."""
-    block = f"Host {SERVER}\n  {line}\n"
-    result = insert(text, block)
-    assert result.returncode == 0, result
-    can_read = [
-        run_on(each, lambda file: ["ssh", "-G", "-F", file, SERVER]).returncode == 0
-        for each in (text, block, result.stdout)
+def check_other_host():
+    """A host with its own line for a keyword is spared, though the block's wildcard covers it."""
+    pairs = [
+        (f"{keyword} {own}", f"{keyword} {recommended}")
+        for keywords, values in GOOD.items() for keyword in keywords.split()
+        for own in {"none", *values.split("|")} for recommended in values.split("|")
     ]
-    assert can_read[0], text
-    return can_read[1] and not can_read[2]
+    with ThreadPoolExecutor(2) as pool:
+        effects = list(pool.map(lambda pair: effect_on_other(*pair), pairs))
+
+    changed = sorted(pair for pair, effect in zip(pairs, effects) if effect == "changed")
+    assert not changed, f"{len(changed)} accepted lines change another host: {changed[:20]}"
+    assert effects.count("spared") >= 700, effects.count("spared")
 
 
+skip_without_ssh()
 random.seed(int(os.environ.get("SEED", 1)))
-lines = GOOD_LINES + PAST_LIMITS + [damaged(line) for line in GOOD_LINES * 6]
-lines += [f"{keyword} {value}" for keyword in KEYWORDS for value in ANYWHERE]
-lines += [f"{keyword} 1 ${{UNSET}}/a" for keyword in ("LocalForward", "RemoteForward")]
-with ThreadPoolExecutor(2) as pool:
-    outcomes = dict(zip(lines, pool.map(outcome_of, lines)))
-
-doubted = [line for line in GOOD_LINES if outcomes[line] != "fine"]
-assert not doubted, doubted
-
-fatal = [line for line, outcome in outcomes.items() if outcome == "fatal"]
-assert not fatal, f"{len(fatal)} accepted lines stop ssh for every host: {fatal[:20]}"
-
-# The member's file has a line that this ssh can only read because of another.
-KEYCHAIN = "IgnoreUnknown UseKeychain\nUseKeychain yes\n"
-one_per_keyword = {line.split()[0]: line for line, outcome in outcomes.items() if outcome == "fine"}
-assert len(one_per_keyword) >= 80, len(one_per_keyword)
-breaking = [
-    (heading, line)
-    for heading in ("", "Host *\n") for line in one_per_keyword.values()
-    if breaks_own_file(heading + KEYCHAIN, line)
-]
-assert not breaking, f"{len(breaking)} accepted lines make ssh reject the member's own: {breaking}"
-
-# Another host has its own line for a keyword, and the recommended block's wildcard covers it.
-pairs = [
-    (f"{keyword} {own}", f"{keyword} {recommended}")
-    for keywords, values in GOOD.items() for keyword in keywords.split()
-    for own in {"none", *values.split("|")} for recommended in values.split("|")
-]
-with ThreadPoolExecutor(2) as pool:
-    effects = list(pool.map(lambda pair: effect_on_other(*pair), pairs))
-
-changed = sorted(pair for pair, effect in zip(pairs, effects) if effect == "changed")
-assert not changed, f"{len(changed)} accepted lines change another host: {changed[:20]}"
-assert effects.count("spared") >= 700, effects.count("spared")
+all_outcomes = recommend_every_line()
+check_good_values(all_outcomes)
+check_accepted_values(all_outcomes)
+check_own_file(all_outcomes)
+check_other_host()
