@@ -21,7 +21,7 @@ data Hop { is_url: Bool, user: [u8]?, host: [u8], port: [u8]? }
 const quotes = ascii_set(`"'`)
 const brackets = ascii_set("[]")
 
-// Returns the hops and any comment. Unlike any other, that needs no space before it.
+// Returns the hops and any comment, which on this line needs no space before its `#`.
 fn cut_comment(text: [u8]) -> ([u8], [u8]?) { text.cut('#') }
 
 // Whether there's a quote before any comment.
@@ -49,8 +49,9 @@ fn is_readable_port(word: [u8]) -> Bool {
 // If ssh would get another value than the one that this program reads, says what to do about it.
 pub fn misreading(written: [u8]) -> Text? {
   (hops, comment) = cut_comment(written)
-  is_none = hops.filter(byte => not quotes.has(byte)).trim().equals_no_case_ascii("none")
-  if is_none and cure(has_quotes(hops), comment is not none) is some(advice) {
+  is_quoted = has_quotes(hops)
+  says_none = if is_quoted { is_none(without_quotes(hops)) } else { is_none(hops) }
+  if says_none and cure(is_quoted, comment is not none) is some(advice) {
     return "ssh would jump through a host named none, so {advice}"
   }
 
@@ -61,6 +62,10 @@ pub fn misreading(written: [u8]) -> Text? {
   none
 }
 
+fn without_quotes(hops: [u8]) -> List<u8> { hops.filter(byte => not quotes.has(byte)) }
+
+fn is_none(hops: [u8]) -> Bool { hops.trim().equals_no_case_ascii("none") }
+
 table cure(is_quoted: Bool, has_comment: Bool) -> Str? {
   true  | true  => "drop the quotes, and move the comment to a line of its own"
   true  | false => "drop the quotes"
@@ -68,7 +73,7 @@ table cure(is_quoted: Bool, has_comment: Bool) -> Str? {
   false | false => none
 }
 
-// Returns the hosts that a line jumps through, which is none unless it's a ProxyJump.
+// Returns the hosts that a ProxyJump line names. Any other line has none.
 pub fn hosts_of(value: Value) -> List<Word> {
   var names = List<Word>()
   if value.keyword == "ProxyJump" and value.words is [word, ..] {
